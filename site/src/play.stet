@@ -1,0 +1,126 @@
+// What can come of each choice, and how likely it is.
+import ./position { Choice, Phase, Position }
+import ./setup { Percent, Setup, Side }
+
+// Odds are counted in millionths, so that the product of three percentages is exact.
+pub const sure = 1_000_000
+const one_percent = sure / 100
+
+pub type Odds = Int where 0 <= it <= sure
+
+pub table Event     | points: Int {
+  no_foul           | 0
+  clock_run_down    | 0
+  fouled            | 0
+  fouled_on_three   | 0
+  made_two          | 2
+  made_three        | 3
+  made_free_throw   | 1
+  missed            | 0
+  offensive_rebound | 0
+  defensive_rebound | 0
+  turnover          | 0
+}
+
+pub data Outcome { event: Event, odds: Odds, next: Position }
+
+pub fn outcomes(setup: Setup, from: Position, choice: Choice) -> List<Outcome> {
+  require from.choices(setup.timing).has(choice)
+  claim result.sum(outcome => outcome.odds) == sure
+
+  // The clock never runs backward, and play never goes round in a circle.
+  claim every outcome in result { outcome.next.seconds <= from.seconds }
+  claim every outcome in result { outcome.next.stage() < from.stage() }
+
+  // Only the team with the ball scores, and it gets just what its shot is worth.
+  claim every outcome in result {
+    outcome.next.margin - from.margin
+      == if from.ball == :us { outcome.event.points } else { -outcome.event.points }
+  }
+
+  match choice {
+    :defend => defend(from)
+    :foul => foul(setup, from)
+    :run_clock => run_clock(setup, from)
+    :shoot_two => shoot(setup, from, :made_two, setup.team(from.ball).two)
+    :shoot_three => shoot(setup, from, :made_three, setup.team(from.ball).three)
+    :try_to_make => free_throw(setup, from, setup.team(from.ball).free_throw)
+    :miss_on_purpose => free_throw(setup, from, 0)
+  }
+}
+
+fn defend(from: Position) -> List<Outcome> {
+  phase: Phase = if from.phase == :late_defense { :must_shoot } else { :offense }
+  [outcome(from, :no_foul, sure, 0, phase)]
+}
+
+fn foul(setup: Setup, from: Position) -> List<Outcome> {
+  // Only a team that's behind is looking to shoot as the foul comes.
+  is_behind = if from.ball == :us { from.margin < 0 } else { from.margin > 0 }
+  late = if is_behind { setup.team(from.ball.other()).late_foul * one_percent } else { 0 }
+  taken = setup.timing.time_to_foul()
+  [
+    outcome(from, :fouled, sure - late, taken, :two_free_throws),
+    outcome(from, :fouled_on_three, late, taken, :three_free_throws),
+  ]
+}
+
+// The offense leaves itself just enough time for a shot, on whichever clock ends first.
+fn run_clock(setup: Setup, from: Position) -> List<Outcome> {
+  taken = min(from.seconds, setup.timing.shot_clock) - setup.timing.shot
+  [outcome(from, :clock_run_down, sure, taken, :late_defense)]
+}
+
+fn shoot(setup: Setup, from: Position, basket: Event, usual_rate: Percent) -> List<Outcome> {
+  team = setup.team(from.ball)
+  taken = setup.timing.shot
+  rate = hurried(usual_rate, from.seconds, taken)
+  gets_shot = 100 - team.turnover
+  made = outcome(from, basket, gets_shot * rate * 100, taken, :defense)
+  lost = outcome(from, :turnover, team.turnover * one_percent, taken, :defense)
+  [made] + miss(from, gets_shot * (100 - rate), team.rebound, taken + setup.timing.rebound) + [lost]
+}
+
+// A shot that gets only part of the time that it needs keeps that part of its percentage.
+fn hurried(rate: Percent, seconds_left: Int, seconds_needed: Int) -> Percent {
+  if seconds_left >= seconds_needed { rate } else { rate * seconds_left / seconds_needed }
+}
+
+fn free_throw(setup: Setup, from: Position, rate: Percent) -> List<Outcome> {
+  if from.phase == :one_free_throw {
+    rebound = setup.team(from.ball).free_throw_rebound
+    made = outcome(from, :made_free_throw, rate * one_percent, 0, :defense)
+    return [made] + miss(from, (100 - rate) * 100, rebound, setup.timing.rebound)
+  }
+
+  phase: Phase = if from.phase == :two_free_throws { :one_free_throw } else { :two_free_throws }
+  [
+    outcome(from, :made_free_throw, rate * one_percent, 0, phase),
+    outcome(from, :missed, (100 - rate) * one_percent, 0, phase),
+  ]
+}
+
+// Shares out a miss, whose odds are in ten-thousandths, by who gets the rebound.
+fn miss(from: Position, odds: Int, rebound: Percent, taken: Int) -> List<Outcome> {
+  if taken >= from.seconds { return [outcome(from, :missed, odds * 100, taken, :defense)] }
+  [
+    outcome(from, :offensive_rebound, odds * rebound, taken, :defense),
+    outcome(from, :defensive_rebound, odds * (100 - rebound), taken, :defense),
+  ]
+}
+
+fn outcome(from: Position, event: Event, odds: Odds, taken: Int, phase: Phase) -> Outcome {
+  scored = if from.ball == :us { event.points } else { -event.points }
+  next = Position {
+    seconds: max(from.seconds - taken, 0),
+    margin: from.margin + scored,
+    ball: ball_after(from.ball, event, phase),
+    phase,
+  }
+
+  Outcome { event, odds, next }
+}
+
+fn ball_after(ball: Side, event: Event, phase: Phase) -> Side {
+  if phase == :defense and event != :offensive_rebound { ball.other() } else { ball }
+}

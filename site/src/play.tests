@@ -1,0 +1,93 @@
+import ./setup { Team, Timing }
+
+// No two of these rates are alike, so using the wrong one changes an answer.
+const game = Setup {
+  us: Team {
+    two: 50,
+    three: 40,
+    free_throw: 80,
+    rebound: 25,
+    free_throw_rebound: 15,
+    turnover: 10,
+    late_foul: 4,
+  },
+  them: Team {
+    two: 60,
+    three: 30,
+    free_throw: 70,
+    rebound: 35,
+    free_throw_rebound: 12,
+    turnover: 20,
+    late_foul: 7,
+  },
+  timing: Timing { shot: 5, foul: 2, rebound: 1, shot_clock: 24 },
+}
+
+fn at(seconds: Int, margin: Int, ball: Side, phase: Phase) -> Position {
+  Position { seconds, margin, ball, phase }
+}
+
+fn results(from: Position, choice: Choice, setup: Setup = game) -> List<(Event, Int, Position)> {
+  outcomes(setup, from, choice).map(it => (it.event, Int(it.odds), it.next))
+}
+
+test "a shot is made, rebounded by either team or never taken" {
+  expect results(at(20, 3, :them, :offense), :shoot_three) == [
+    (:made_three, 240_000, at(15, 0, :us, :defense)),
+    (:offensive_rebound, 196_000, at(14, 3, :them, :defense)),
+    (:defensive_rebound, 364_000, at(14, 3, :us, :defense)),
+    (:turnover, 200_000, at(15, 3, :us, :defense)),
+  ]
+}
+
+test "a shot with two of its five seconds keeps two fifths of its percentage" {
+  expect results(at(2, -1, :us, :offense), :shoot_two) == [
+    (:made_two, 180_000, at(0, 1, :them, :defense)),
+    (:missed, 720_000, at(0, -1, :them, :defense)),
+    (:turnover, 100_000, at(0, -1, :them, :defense)),
+  ]
+}
+
+test "a foul on a team that's behind may give it three shots" {
+  expect results(at(20, 3, :them, :defense), :foul) == [
+    (:fouled, 960_000, at(18, 3, :them, :two_free_throws)),
+    (:fouled_on_three, 40_000, at(18, 3, :them, :three_free_throws)),
+  ]
+  expect results(at(20, -1, :us, :defense), :foul)[1].1 == 70_000
+  expect results(at(20, 0, :us, :defense), :foul)[1].1 == 0
+  expect results(at(20, 0, :them, :defense), :foul)[1].1 == 0
+}
+
+test "a foul takes no longer than the shot that it prevents" {
+  slow = Setup { ..game, timing: Timing { shot: 3, foul: 9 } }
+  expect results(at(20, 3, :them, :defense), :foul, setup: slow)[0].2.seconds == 17
+}
+
+test "only the last free throw is rebounded, and only the rebound takes time" {
+  expect results(at(9, 3, :them, :three_free_throws), :try_to_make) == [
+    (:made_free_throw, 700_000, at(9, 2, :them, :two_free_throws)),
+    (:missed, 300_000, at(9, 3, :them, :two_free_throws)),
+  ]
+  expect results(at(9, 2, :them, :one_free_throw), :try_to_make) == [
+    (:made_free_throw, 700_000, at(9, 1, :us, :defense)),
+    (:offensive_rebound, 36_000, at(8, 2, :them, :defense)),
+    (:defensive_rebound, 264_000, at(8, 2, :us, :defense)),
+  ]
+  expect results(at(9, -2, :us, :one_free_throw), :miss_on_purpose).map(it => it.1)
+    == [0, 150_000, 850_000]
+}
+
+test "the clock is run down to the last shot, or as far as the shot clock allows" {
+  expect results(at(20, 0, :us, :offense), :run_clock)
+    == [(:clock_run_down, 1_000_000, at(5, 0, :us, :late_defense))]
+  expect results(at(50, 0, :us, :offense), :run_clock)[0].2.seconds == 31
+  expect results(at(31, 0, :us, :late_defense), :defend)[0].2 == at(31, 0, :us, :must_shoot)
+}
+
+test "a choice is offered only if there's time for it" {
+  expect at(3, 3, :them, :defense).choices(game.timing) == [:defend, :foul]
+  expect at(2, 3, :them, :defense).choices(game.timing) == [:defend]
+  expect at(6, 0, :us, :offense).choices(game.timing) == [:run_clock, :shoot_two, :shoot_three]
+  expect at(5, 0, :us, :offense).choices(game.timing) == [:shoot_two, :shoot_three]
+  expect at(31, 0, :us, :must_shoot).choices(game.timing) == [:shoot_two, :shoot_three]
+}

@@ -1,0 +1,57 @@
+// A moment in the game, and the choices that a coach has there.
+import ./setup { Side, Timing }
+
+pub const max_seconds = 60
+
+// A lead this large counts as a win, which keeps the number of positions finite.
+pub const safe_lead = 25
+
+pub type Seconds = Int where 0 <= it <= max_seconds
+
+// Our score minus theirs. A three can carry a lead two points past the safe one.
+pub type Margin = Int where -safe_lead - 2 <= it <= safe_lead + 2
+
+// While the clock stands still, play only moves up this list.
+pub type Phase =
+  | must_shoot    // The clock has been run down, and the offense picks its shot.
+  | late_defense  // The clock has been run down, and the defense may still foul.
+  | offense
+  | defense  // A possession begins here, with the defense's choice.
+  | one_free_throw
+  | two_free_throws
+  | three_free_throws
+
+pub type Choice =
+  | defend
+  | foul
+  | run_clock
+  | shoot_two
+  | shoot_three
+  | try_to_make
+  | miss_on_purpose
+
+pub data Position { seconds: Seconds, margin: Margin, ball: Side, phase: Phase }
+
+pub fn Position.is_over(self) -> Bool { @seconds == 0 or @margin.abs() >= safe_lead }
+
+pub fn Position.chooser(self) -> Side {
+  if @phase is :defense | :late_defense { @ball.other() } else { @ball }
+}
+
+// Counts down as the game goes on, even while the clock stands still.
+pub fn Position.stage(self) -> Int { @seconds * 7 + Int(@phase) }
+
+// Where two choices are equally good, the earlier one is recommended.
+pub fn Position.choices(self, timing: Timing) -> List<Choice> {
+  claim result.is_empty() == @is_over()
+
+  if @is_over() { return [] }
+  match @phase {
+    :defense | :late_defense if @seconds > timing.time_to_foul() => [:defend, :foul]
+    :defense | :late_defense => [:defend]
+    :offense if @seconds > timing.shot => [:run_clock, :shoot_two, :shoot_three]
+    :offense | :must_shoot => [:shoot_two, :shoot_three]
+    :one_free_throw => [:try_to_make, :miss_on_purpose]
+    :two_free_throws | :three_free_throws => [:try_to_make]
+  }
+}

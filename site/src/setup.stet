@@ -1,0 +1,48 @@
+// What an analyst tells the model about the two teams, and about how long things take.
+
+pub type Percent = Int where 0 <= it <= 100, "Enter a whole number from 0 to 100."
+
+// A shot or a foul takes at least a second, which is what brings every game to an end.
+pub type PlaySeconds = Int where 1 <= it <= 12, "Enter whole seconds, from 1 to 12."
+pub type ReboundSeconds = Int where 0 <= it <= 5, "Enter whole seconds, from 0 to 5."
+pub type ShotClock = Int where 14 <= it <= 60, "Enter whole seconds, from 14 to 60."
+
+pub type Side = us | them
+
+pub fn Side.other(self) -> Side {
+  if self == :us { :them } else { :us }
+}
+
+pub data Team {
+  two: Percent = 50,
+  three: Percent = 33,
+  free_throw: Percent = 76,
+  // The two rebound rates are of the team's own misses.
+  rebound: Percent = 28,
+  free_throw_rebound: Percent = 14,
+  turnover: Percent = 10,
+  // How often the team's foul comes too late, and catches a trailing opponent shooting a three.
+  late_foul: Percent = 4,
+}
+
+pub data Timing {
+  shot: PlaySeconds = 5,
+  foul: PlaySeconds = 2,
+  rebound: ReboundSeconds = 1,
+  shot_clock: ShotClock = 24,
+}
+
+// A foul has to get there before the shot does, so it never takes longer than one.
+pub fn Timing.time_to_foul(self) -> PlaySeconds { min(@foul, @shot) }
+
+pub data Setup {
+  us: Team = Team {},
+  them: Team = Team {},
+  timing: Timing = Timing {},
+  // Our chance of winning if the game is tied at the buzzer.
+  overtime: Percent = 50,
+}
+
+pub fn Setup.team(self, side: Side) -> Team {
+  if side == :us { @us } else { @them }
+}
