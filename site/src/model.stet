@@ -1,0 +1,49 @@
+// What "the chance of winning" means. These definitions are never run. They're what the solver
+// is proved to agree with.
+import ./play { Outcome, outcomes, sure }
+import ./position { Choice, Position }
+import ./setup { Setup }
+
+// A chance of winning is counted in billionths, and is always ours.
+pub const certain = 1_000_000_000
+
+pub type Chance = Int where 0 <= it <= certain
+
+// Our chance if both teams choose as well as they can from here on.
+pub spec fn true_chance(setup: Setup, position: Position) -> Int {
+  decreases (position.stage(), 3, 0)
+
+  if not position.is_over() {
+    return best_of(setup, position, position.choices(setup.timing))
+  }
+
+  if position.margin == 0 { return setup.overtime * certain / 100 }
+  if position.margin > 0 { certain } else { 0 }
+}
+
+// We take the highest of our chances, and they take the lowest.
+pub spec fn best_of(setup: Setup, position: Position, choices: [Choice]) -> Int {
+  decreases (position.stage(), 2, choices.size)
+
+  last = choices.last() else return if position.chooser() == :us { 0 } else { certain }
+  chance = true_chance_after(setup, position, last)
+  others = best_of(setup, position, choices[..choices.size - 1])
+  if position.chooser() == :us { max(chance, others) } else { min(chance, others) }
+}
+
+// The average over all that can come of a choice, rounded down to a billionth.
+pub spec fn true_chance_after(setup: Setup, position: Position, choice: Choice) -> Int {
+  decreases (position.stage(), 1, 0)
+
+  if not position.choices(setup.timing).has(choice) { return 0 }
+  weighted_sum(setup, position, outcomes(setup, position, choice)) / sure
+}
+
+pub spec fn weighted_sum(setup: Setup, position: Position, branches: [Outcome]) -> Int {
+  require every branch in branches { branch.next.stage() < position.stage() }
+  decreases (position.stage(), 0, branches.size)
+
+  last = branches.last() else return 0
+  others = weighted_sum(setup, position, branches[..branches.size - 1])
+  others + last.odds * true_chance(setup, last.next)
+}
