@@ -1,0 +1,57 @@
+// What the page tells a coach about a situation.
+import ./model { Chance, certain, true_chance, true_chance_after }
+import ./position { Position }
+import ./situation { Situation }
+import ./solver { Option, Solution }
+
+// A gap of less than a twentieth of a percentage point would be shown as none at all.
+const smallest_edge = certain / 2000
+
+pub data Advice {
+  options: List<Option>,
+  best: Option,
+  // The best of the other choices, if there are any.
+  runner_up: Option?,
+  // Our chance if they foul before we can choose. It's none unless that's their best move.
+  fouled_first: Chance?,
+}
+
+pub fn advise(solution: Solution, situation: Situation) -> Advice {
+  require situation.seconds <= solution.seconds
+  spec setup = solution.setup
+  spec here = situation.position()
+  claim result.options.map(it => it.choice) == here.choices(setup.timing)
+  claim every it in result.options { it.chance == true_chance_after(setup, here, it.choice) }
+  claim result.options.has(result.best) and result.best.chance == true_chance(setup, here)
+  claim every it in result.options { it.chance <= result.best.chance }
+
+  // The chance that we announce never counts on them passing up a foul that would help them.
+  claim result.chance() == true_chance(setup, opening(situation))
+
+  position = situation.position()
+  options = solution.options(position)
+  best = solution.best(position) else panic("a situation is never over")
+  runner_up = options.filter(it => it.choice != best.choice).max_by(it => it.chance)
+  chance = solution.chance(opening(situation))
+  Advice {
+    options,
+    best,
+    runner_up,
+    fouled_first: if chance != best.chance { chance } else { none },
+  }
+}
+
+// When the ball is ours, they get the chance to foul before we choose anything.
+pub fn opening(situation: Situation) -> Position {
+  position = situation.position()
+  if situation.turn == :ours { Position { ..position, phase: :defense } } else { position }
+}
+
+pub fn Advice.chance(self) -> Chance { @fouled_first else @best.chance }
+
+// How much the best choice gains over the next.
+pub fn Advice.edge(self) -> Chance {
+  if @runner_up is some(other) { @best.chance - other.chance } else { 0 }
+}
+
+pub fn Advice.is_toss_up(self) -> Bool { @runner_up is not none and @edge() < smallest_edge }

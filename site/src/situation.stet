@@ -1,0 +1,23 @@
+// The question that an analyst asks: a score, a clock, and a decision that's ours to make.
+import ./position { Phase, Position, max_seconds }
+import ./setup { Side }
+
+pub const max_margin = 12
+
+pub type Lead = Int where -max_margin <= it <= max_margin, "Enter a whole number from -12 to 12."
+pub type TimeLeft = Int where 1 <= it <= max_seconds, "Enter whole seconds, from 1 to 60."
+
+pub table Turn | label: Str            | ball: Side | phase: Phase {
+  theirs       | "Their ball"          | :them      | :defense
+  ours         | "Our ball"            | :us        | :offense
+  line         | "Our last free throw" | :us        | :one_free_throw
+}
+
+pub data Situation { margin: Lead = 3, seconds: TimeLeft = 20, turn: Turn = :theirs }
+
+pub fn Situation.position(self) -> Position {
+  claim result.chooser() == :us and not result.is_over()
+  claim result.margin == @margin and result.seconds == @seconds
+
+  Position { seconds: @seconds, margin: @margin, ball: @turn.ball, phase: @turn.phase }
+}

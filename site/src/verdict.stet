@@ -1,0 +1,51 @@
+// The recommendation, and each choice's chance of winning.
+import ./advice { Advice }
+import ./analysis
+import ./model { Chance }
+import ./position { Phase }
+import ./words
+
+pub view Verdict() {
+  live advice = analysis.advice
+  live phase = analysis.situation.turn.phase
+
+  <section class="verdict choice-{@advice.best.choice.name}" aria-label="The call">
+    <div role="status">
+      <p class="eyebrow">"The call · we win {words.percent(@advice.chance())}"</p>
+      <h2 class.fouled={@advice.fouled_first is not none}>{headline(@advice, @phase)}</h2>
+      <p class="reason">{reason(@advice, @phase)}</p>
+    </div>
+    <ul>
+      for option in @advice.options key option.choice {
+        <li class="choice-{option.choice.name}" class.best={option == @advice.best}>
+          <span>{words.choice(option.choice, @phase)}</span>
+          <Bar chance={option.chance}/>
+          <b>{words.percent(option.chance)}</b>
+        </li>
+      }
+    </ul>
+  </section>
+}
+
+view Bar(chance: Chance) {
+  <span class="bar"><span style.width="{F64(chance) / 1e7}%"></span></span>
+}
+
+fn headline(advice: Advice, phase: Phase) -> Str {
+  if advice.fouled_first is not none {
+    "Expect a foul"
+  } else {
+    words.choice(advice.best.choice, phase)
+  }
+}
+
+fn reason(advice: Advice, phase: Phase) -> Text {
+  if advice.fouled_first is not none {
+    return "Their best move is to foul at once. If they let us play instead:"
+  }
+
+  other = advice.runner_up else return "There's no time left to foul."
+  name = words.choice(other.choice, phase)
+  if advice.is_toss_up() { return "It's a toss-up: “{name}” is as good, or nearly." }
+  "It beats “{name}” by {words.points(advice.edge())} percentage points."
+}

@@ -1,0 +1,44 @@
+// How numbers and choices are put into words.
+import ./model { Chance, certain }
+import ./position { Choice, Phase }
+
+pub fn clock(seconds: Int) -> Text { "{seconds / 60}:{(seconds % 60).zero_pad(2)}" }
+
+pub fn score(margin: Int) -> Text {
+  if margin == 0 { return "Tied" }
+  if margin > 0 { "Up {margin}" } else { "Down {-margin}" }
+}
+
+// Only a sure thing is shown as 100% or 0%.
+pub fn percent(chance: Chance) -> Text {
+  if chance == 0 { return "0%" }
+  if chance == certain { return "100%" }
+  match tenths(chance) {
+    0 => "<0.1%"
+    1000 => ">99.9%"
+    else => "{points(chance)}%"
+  }
+}
+
+// A chance, or the gap between two, in percentage points.
+pub fn points(chance: Chance) -> Text { "{tenths(chance) / 10}.{tenths(chance) % 10}" }
+
+fn tenths(chance: Chance) -> Int { (chance + certain / 2000) / (certain / 1000) }
+
+pub table choice(chosen: Choice, phase: Phase) -> Str {
+  :defend          | _        => "Defend"
+  :foul            | _        => "Foul"
+  :run_clock       | _        => "Run down the clock"
+  :shoot_two       | :offense => "Quick two"
+  :shoot_two       | _        => "Late two"
+  :shoot_three     | :offense => "Quick three"
+  :shoot_three     | _        => "Late three"
+  :try_to_make     | _        => "Try to make it"
+  :miss_on_purpose | _        => "Miss on purpose"
+}
+
+expect [60, 20, 5].map(it => clock(it)) == ["1:00", "0:20", "0:05"]
+expect [3, 0, -2].map(it => score(it)) == ["Up 3", "Tied", "Down 2"]
+expect percent(851_499_999) == "85.1%" and percent(851_500_000) == "85.2%"
+expect percent(0) == "0%" and percent(1) == "<0.1%" and percent(500_000) == "0.1%"
+expect percent(certain) == "100%" and percent(certain - 1) == ">99.9%"
