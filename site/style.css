@@ -22,7 +22,7 @@
 .choice-try_to_make { --choice: var(--make); }
 .choice-miss_on_purpose { --choice: var(--miss); }
 
-body { margin: 0; background: light-dark(#f6f1e9, #15130f); }
+:root, body { margin: 0; background: light-dark(#f6f1e9, #15130f); }
 
 .arena {
   display: grid;
@@ -39,6 +39,26 @@ body { margin: 0; background: light-dark(#f6f1e9, #15130f); }
 .masthead h1 { margin: 0; font-size: 1.6rem; font-weight: 800; letter-spacing: -0.02em; }
 .masthead em { color: #ffb52e; font-weight: 500; }
 .masthead p { margin: 0; color: #aab2c3; }
+
+.workbench {
+  display: grid;
+  grid-template-columns: minmax(0, 1fr) 21rem;
+  gap: 1.25rem;
+  align-items: start;
+  padding: 1.25rem var(--page-margin) 3rem;
+}
+
+.findings { display: grid; grid-template-columns: minmax(0, 1fr); gap: 1.25rem; }
+
+.panel { padding: 1rem 1.25rem 1.25rem; border: 1px solid var(--border); border-radius: 1rem; background: var(--card); }
+.panel > header { display: flex; flex-wrap: wrap; gap: 0.5rem 1rem; align-items: center; justify-content: space-between; }
+.panel > header hgroup { flex: 1 1 18rem; }
+.panel > header h2 { margin: 0; font-size: 1.15rem; }
+.panel > header p { margin: 0; color: var(--muted-foreground); }
+
+@media (max-width: 68rem) {
+  .workbench { grid-template-columns: minmax(0, 1fr); }
+}
 
 @media (max-width: 52rem) {
   .arena { grid-template-columns: minmax(0, 1fr); }

@@ -1,5 +1,6 @@
 // What has been entered, and the answers that follow from it.
 import ./advice { advise }
+import ./input { Input }
 import ./position { max_seconds }
 import ./setup { Setup }
 import ./situation { Situation }
@@ -13,3 +14,10 @@ pub live solution = solve(@setup, max_seconds)
 pub live advice = advise(@solution, @situation)
 
 pub fn ask(situation: Situation) { @situation = situation }
+
+// A value that's out of range changes nothing.
+pub fn enter(input: Input, value: Int) {
+  if input.set_in(@setup, value) is some(changed) { @setup = changed }
+}
+
+pub fn use_setup(setup: Setup) { @setup = setup }

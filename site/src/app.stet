@@ -1,4 +1,6 @@
 import site
+import widgets/toasts
+import ./rates { Rates }
 import ./scoreboard { Scoreboard }
 import ./verdict { Verdict }
 
@@ -16,5 +18,10 @@ view Page() {
       <Scoreboard/>
       <Verdict/>
     </header>
+    <main class="workbench">
+      <div class="findings"></div>
+      <Rates/>
+    </main>
+    <toasts.ToastList/>
   </div>
 }

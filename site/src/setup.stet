@@ -1,11 +1,11 @@
 // What an analyst tells the model about the two teams, and about how long things take.
 
-pub type Percent = Int where 0 <= it <= 100, "Enter a whole number from 0 to 100."
+pub type Percent = Int where 0 <= it <= 100
 
 // A shot or a foul takes at least a second, which is what brings every game to an end.
-pub type PlaySeconds = Int where 1 <= it <= 12, "Enter whole seconds, from 1 to 12."
-pub type ReboundSeconds = Int where 0 <= it <= 5, "Enter whole seconds, from 0 to 5."
-pub type ShotClock = Int where 14 <= it <= 60, "Enter whole seconds, from 14 to 60."
+pub type PlaySeconds = Int where 1 <= it <= 12
+pub type ReboundSeconds = Int where 0 <= it <= 5
+pub type ShotClock = Int where 14 <= it <= 60
 
 pub type Side = us | them
 

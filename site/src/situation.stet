@@ -4,8 +4,8 @@ import ./setup { Side }
 
 pub const max_margin = 12
 
-pub type Lead = Int where -max_margin <= it <= max_margin, "Enter a whole number from -12 to 12."
-pub type TimeLeft = Int where 1 <= it <= max_seconds, "Enter whole seconds, from 1 to 60."
+pub type Lead = Int where -max_margin <= it <= max_margin
+pub type TimeLeft = Int where 1 <= it <= max_seconds
 
 pub table Turn | label: Str            | ball: Side | phase: Phase {
   theirs       | "Their ball"          | :them      | :defense

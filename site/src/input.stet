@@ -1,0 +1,96 @@
+// Names each number in a Setup, so that the page can treat them all alike.
+import ./setup { Setup, Side, Team, Timing }
+
+pub table Rate       | label: Str            | hint: Str {
+  two                | "Twos"                | "made"
+  three              | "Threes"              | "made"
+  free_throw         | "Free throws"         | "made"
+  rebound            | "Rebounds"            | "of own missed shots"
+  free_throw_rebound | "Free-throw rebounds" | "of own misses"
+  turnover           | "Turnovers"           | "before a shot"
+  late_foul          | "Late fouls"          | "that give up three shots"
+}
+
+pub table Span | label: Str       | low: Int | high: Int {
+  shot         | "Getting a shot" | 1        | 12
+  foul         | "Fouling"        | 1        | 12
+  rebound      | "Rebounding"     | 0        | 5
+  shot_clock   | "Shot clock"     | 14       | 60
+}
+
+pub type Input = rate(Side, Rate) | span(Span) | overtime
+
+pub fn Input.low(self) -> Int {
+  if self is :span(span) { span.low } else { 0 }
+}
+
+pub fn Input.high(self) -> Int {
+  if self is :span(span) { span.high } else { 100 }
+}
+
+pub table Input.label(self) -> Text {
+  :rate(:us, rate)   => "Our {rate.label.lower_ascii()}"
+  :rate(:them, rate) => "Their {rate.label.lower_ascii()}"
+  :span(span)        => span.label
+  :overtime          => "We win overtime"
+}
+
+pub fn Input.value_in(self, setup: Setup) -> Int {
+  match self {
+    :rate(side, rate) => rate_of(setup.team(side), rate)
+    :span(:shot) => setup.timing.shot
+    :span(:foul) => setup.timing.foul
+    :span(:rebound) => setup.timing.rebound
+    :span(:shot_clock) => setup.timing.shot_clock
+    :overtime => setup.overtime
+  }
+}
+
+// Returns the setup with this number changed, or none if the value is out of range.
+pub fn Input.set_in(self, setup: Setup, value: Int) -> Setup? {
+  claim (result is not none) == (@low() <= value <= @high())
+  claim if result is some(changed) {
+    every input: Input {
+      input.value_in(changed) == if input == self { value } else { input.value_in(setup) }
+    }
+  }
+
+  if value < @low() or value > @high() { return none }
+  match self {
+    :rate(:us, rate) => Setup { ..setup, us: with_rate(setup.us, rate, value) }
+    :rate(:them, rate) => Setup { ..setup, them: with_rate(setup.them, rate, value) }
+    :span(span) => Setup { ..setup, timing: with_span(setup.timing, span, value) }
+    :overtime => Setup { ..setup, overtime: value }
+  }
+}
+
+table rate_of(team: Team, rate: Rate) -> Int {
+  _ | :two                => team.two
+  _ | :three              => team.three
+  _ | :free_throw         => team.free_throw
+  _ | :rebound            => team.rebound
+  _ | :free_throw_rebound => team.free_throw_rebound
+  _ | :turnover           => team.turnover
+  _ | :late_foul          => team.late_foul
+}
+
+fn with_rate(team: Team, rate: Rate, value: Int) -> Team {
+  match rate {
+    :two => Team { ..team, two: value }
+    :three => Team { ..team, three: value }
+    :free_throw => Team { ..team, free_throw: value }
+    :rebound => Team { ..team, rebound: value }
+    :free_throw_rebound => Team { ..team, free_throw_rebound: value }
+    :turnover => Team { ..team, turnover: value }
+    :late_foul => Team { ..team, late_foul: value }
+  }
+}
+
+fn with_span(timing: Timing, span: Span, value: Int) -> Timing {
+  match span {
+    :shot => Timing { ..timing, shot: value }
+    :foul => Timing { ..timing, foul: value }
+    :rebound => Timing { ..timing, rebound: value }
+    :shot_clock => Timing { ..timing, shot_clock: value }
+  }
+}

@@ -1,0 +1,97 @@
+// The form for the teams' percentages and for how long each action takes.
+import widgets/toasts
+import ./analysis
+import ./input { Input, Rate, Span }
+import ./setup { Setup }
+
+pub view Rates() {
+  live timing = analysis.setup.timing
+
+  <aside class="panel" aria-label="The numbers">
+    <header>
+      <h2>"The numbers"</h2>
+      <button class="small ghost" disabled={analysis.setup == Setup {}} on.click={reset()}>
+        "Reset"
+      </button>
+    </header>
+    <div class="pair heads"><h3>"Us"</h3><h3>"Them"</h3></div>
+    for rate in Rate.all {
+      <div class="pair">
+        <p>{rate.label} " " <small>{rate.hint}</small></p>
+        <Field input={:rate(:us, rate)} unit="%"/>
+        <Field input={:rate(:them, rate)} unit="%"/>
+      </div>
+    }
+    <div class="single">
+      <p>{Input.overtime.label()}</p>
+      <Field input={:overtime} unit="%"/>
+    </div>
+    <h3 class="heads">"Seconds"</h3>
+    for span in Span.all {
+      <div class="single"><p>{span.label}</p><Field input={:span(span)} unit="s"/></div>
+    }
+    if @timing.foul > @timing.shot {
+      <p class="alert warning">
+        "A foul has to beat the shot, so it's counted as {@timing.shot} s."
+      </p>
+    }
+  </aside>
+}
+
+action reset() {
+  overlap if running
+
+  before = analysis.setup
+  analysis.use_setup(Setup {})
+  if await toasts.show_with_button("The numbers were reset.", "Undo") { analysis.use_setup(before) }
+}
+
+// What's being typed in a field, what the field held beforehand, and what it now stands for.
+data Draft { text: Text, before: Int, number: Int }
+
+view Field(input: Input, unit: Str) {
+  var draft: Draft? = none
+  live number = input.value_in(analysis.setup)
+
+  // A draft is out of date once something else has changed the number.
+  live typed = if @draft is some(draft) and draft.number == @number { draft } else { none }
+  live is_invalid = @typed is some(typed) and parse(input, typed.text) is none
+
+  // Typing "150" passes through 1 and 15, so text that's refused puts back the earlier number.
+  fn type_in(text: Str) {
+    before = @typed?.before else @number
+    entered = parse(input, text) else before
+    @draft = Draft { text, before, number: entered }
+    analysis.enter(input, entered)
+  }
+
+  <div class="field">
+    <input
+      type="range"
+      aria-label="{input.label()}, slider"
+      min={input.low()}
+      max={input.high()}
+      value={@number}
+      on.input={analysis.enter(input, value)}
+    />
+    <input
+      class="entry"
+      inputmode="numeric"
+      autocomplete="off"
+      aria-label={input.label()}
+      aria-invalid={@is_invalid}
+      value={@typed?.text else "{@number}"}
+      on.input={type_in(value)}
+      on.blur={@draft = none}
+    />
+    <span>{unit}</span>
+    if @is_invalid {
+      <small role="alert">"Enter a whole number from {input.low()} to {input.high()}."</small>
+    }
+  </div>
+}
+
+fn parse(input: Input, text: Str) -> Int? {
+  number = try text.trim().to_int()
+  if input.low() <= number <= input.high() { number } else { none }
+}

@@ -1,0 +1,63 @@
+import test_tabs { css, open_tab }
+
+with test_tabs
+
+test "each number that's entered reaches the chances" {
+  tab = open_tab("/")
+  tab.type("Clock", "3")
+  tab.type("Getting a shot", "3")
+  tab.type("Their threes", "40")
+  tab.type("Their turnovers, slider", "25")
+  tab.type("We win overtime", "60")
+  tab.type("Our threes", "0")
+  tab.type("Our twos", "0")
+  tab.type("Their free throws", "100")
+  tab.type("Our late fouls", "10")
+
+  // Defending, we lose 75% × 40% × 40% of games. Fouling, it's 10% × 100% × 40%.
+  expect tab.texts(css(".verdict li b")) == ["88.0%", "96.0%"]
+  expect tab.value("Their turnovers") == "25" and tab.value("Their threes, slider") == "40"
+}
+
+test "text that isn't a number in range is explained, and changes nothing" {
+  for text in ["", "abc", "33.5", "-1", "101", "99999999999999999999"] {
+    tab = open_tab("/")
+    tab.type("Their threes", text)
+    expect tab.texts(css(".field small")) == ["Enter a whole number from 0 to 100."]
+    expect tab.texts(css(".verdict li b")) == ["87.8%", "86.6%"]
+    tab.focus("Our threes")
+    expect tab.value("Their threes") == "33" and tab.count(css(".field small")) == 0
+  }
+}
+
+test "the digits on the way to a refused number aren't kept" {
+  tab = open_tab("/")
+  for text in ["1", "15", "150"] { tab.type("Their threes", text) }
+  expect tab.value("Their threes, slider") == "33"
+}
+
+test "a number can be typed even if its first digit is out of range" {
+  tab = open_tab("/")
+  tab.type("Shot clock", "3")
+  expect tab.value("Shot clock") == "3"
+  tab.press_in("Shot clock", "0")
+  expect tab.value("Shot clock, slider") == "30"
+}
+
+test "a foul that's slower than a shot is pointed out" {
+  tab = open_tab("/")
+  tab.type("Fouling", "5")
+  expect tab.count(css(".alert")) == 0
+  tab.type("Fouling", "6")
+  expect tab.texts(css(".alert")) == ["A foul has to beat the shot, so it's counted as 5 s."]
+}
+
+test "a reset can be undone" {
+  tab = open_tab("/")
+  expect tab.is_disabled("Reset")
+  tab.type("Our twos", "61")
+  tab.click("Reset")
+  expect tab.value("Our twos") == "50"
+  tab.click("Undo")
+  expect tab.value("Our twos") == "61"
+}
