@@ -14,6 +14,7 @@
   --page-margin: max(1rem, (100% - 82rem) / 2, 2.5%);
 }
 
+.choice-any { --choice: light-dark(#a39b8f, #6f695f); }
 .choice-defend { --choice: var(--defend); }
 .choice-foul { --choice: var(--foul); }
 .choice-run_clock { --choice: var(--run-clock); }

@@ -1,5 +1,7 @@
 import site
 import widgets/toasts
+import widgets/tooltips
+import ./grid { Grid }
 import ./rates { Rates }
 import ./scoreboard { Scoreboard }
 import ./verdict { Verdict }
@@ -19,9 +21,10 @@ view Page() {
       <Verdict/>
     </header>
     <main class="workbench">
-      <div class="findings"></div>
+      <div class="findings"><Grid/></div>
       <Rates/>
     </main>
     <toasts.ToastList/>
+    <tooltips.Tooltips/>
   </div>
 }

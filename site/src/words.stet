@@ -20,6 +20,13 @@ pub fn percent(chance: Chance) -> Text {
   }
 }
 
+// The same for a small space, in whole numbers and with no sign.
+pub fn short_percent(chance: Chance) -> Text {
+  rounded = (chance + certain / 200) / (certain / 100)
+  if rounded == 0 and chance > 0 { return "<1" }
+  if rounded == 100 and chance < certain { ">99" } else { "{rounded}" }
+}
+
 // A chance, or the gap between two, in percentage points.
 pub fn points(chance: Chance) -> Text { "{tenths(chance) / 10}.{tenths(chance) % 10}" }
 
@@ -42,3 +49,6 @@ expect [3, 0, -2].map(it => score(it)) == ["Up 3", "Tied", "Down 2"]
 expect percent(851_499_999) == "85.1%" and percent(851_500_000) == "85.2%"
 expect percent(0) == "0%" and percent(1) == "<0.1%" and percent(500_000) == "0.1%"
 expect percent(certain) == "100%" and percent(certain - 1) == ">99.9%"
+
+expect [874_999_999, 875_000_000].map(it => short_percent(it)) == ["87", "88"]
+expect [0, 1, certain - 1, certain].map(it => short_percent(it)) == ["0", "<1", ">99", "100"]

@@ -1,0 +1,62 @@
+section { container-type: inline-size; }
+
+.squares { display: grid; margin-top: 0.9rem; border-radius: 0.25rem; outline-offset: 4px; user-select: none; }
+.line { display: grid; grid-template-columns: 3.6rem; grid-auto-columns: minmax(0, 1fr); grid-auto-flow: column; }
+.line > span { align-self: center; color: var(--muted-foreground); font-size: 0.72rem; line-height: 1; white-space: nowrap; }
+.line:has([aria-selected="true"]) > span { color: var(--foreground); font-weight: 700; }
+.axis > span { padding-top: 0.4rem; }
+.axis > span + span { display: flex; justify-content: center; }
+
+.square {
+  --depth: 24%;
+  position: relative;
+  height: 1.5rem;
+  background-color: color-mix(in oklab, var(--choice) var(--depth), var(--card));
+  box-shadow: inset -1px -1px color-mix(in srgb, var(--card) 65%, transparent);
+  font-size: 0.65rem;
+  letter-spacing: -0.02em;
+  font-variant-numeric: tabular-nums;
+  line-height: 1.5rem;
+  text-align: center;
+  cursor: pointer;
+}
+
+.depth-1 { --depth: 42%; }
+.depth-2 { --depth: 62%; }
+.depth-3 { --depth: 84%; color: #000; }
+.square.choice-any { --depth: 14%; color: var(--muted-foreground); }
+.fouled { background-image: linear-gradient(225deg, var(--foul) 19%, transparent 21%); }
+
+.flips-above::before, .flips-before::after { content: ""; position: absolute; z-index: 1; background: var(--foreground); }
+.flips-above::before { inset: -1.5px -0.5px auto -1.5px; height: 2px; }
+.flips-before::after { inset: -1.5px auto -0.5px -1.5px; width: 2px; }
+
+.square:hover { z-index: 2; outline: 2px solid var(--foreground); }
+
+.square[aria-selected="true"] {
+  z-index: 3;
+  border-radius: 0.25rem;
+  outline: 2px solid var(--foreground);
+  box-shadow: 0 0 0 5px #ffb52e;
+  font-weight: 700;
+}
+
+.zoom-wide .square { height: 0.9rem; font-size: 0; }
+section:has(.zoom-wide) .numbers { display: none; }
+
+.legend { display: flex; flex-wrap: wrap; gap: 0.25rem 1rem; margin: 0.6rem 0 0; padding: 0; font-size: 0.8rem; list-style: none; }
+.legend li { display: flex; gap: 0.35rem; align-items: center; }
+.legend i { width: 0.8rem; height: 0.8rem; border-radius: 0.2rem; background-color: var(--choice); }
+.legend .fouled { outline: 1px solid var(--border); background: linear-gradient(225deg, var(--foul) 40%, transparent 0); }
+.numbers { margin-left: auto; color: var(--muted-foreground); }
+
+.stretches { display: flex; flex-wrap: wrap; gap: 0.4rem; align-items: center; margin-top: 0.9rem; padding-top: 0.9rem; border-top: 1px solid var(--border); }
+.stretches h3 { margin: 0 0.4rem 0 0; font-size: 0.95rem; }
+.stretches button { border-color: transparent; background: color-mix(in oklab, var(--choice) 18%, var(--card)); font-weight: 400; }
+.stretches button[aria-current="true"] { border-color: var(--choice); box-shadow: 0 0 0 1px var(--choice); }
+
+@container (max-width: 40rem) {
+  .square { font-size: 0; }
+  .legend .numbers { display: none; }
+  .line { grid-template-columns: 3.1rem; }
+}

@@ -1,0 +1,168 @@
+// The grid of margin against time, colored by the best choice.
+import ./analysis
+import ./flips { Cell, Stretch, Zoom }
+import ./position { Choice, Phase }
+import ./situation { Lead, Situation, TimeLeft }
+import ./words
+
+var chosen_zoom = Zoom.close
+
+// The grid widens by itself if the situation would be off its edge.
+live zoom = if @chosen_zoom.shows(analysis.situation) { @chosen_zoom } else { Zoom.wide }
+live turn = analysis.situation.turn
+live rows = flips.rows(analysis.solution, @turn, @zoom)
+
+pub view Grid() {
+  <section class="panel" aria-label="Where the call flips">
+    <header>
+      <hgroup>
+        <h2>"Where the call flips"</h2>
+        <p>"{@turn.label}. The deeper the color, the more the choice matters. Pick any square."</p>
+      </hgroup>
+      <div class="segmented" role="group" aria-label="Range">
+        for zoom in Zoom.all {
+          <button
+            class="small"
+            aria-pressed={zoom == @zoom}
+            disabled={not zoom.shows(analysis.situation)}
+            on.click={@chosen_zoom = zoom}
+          >
+            {zoom.label}
+          </button>
+        }
+      </div>
+    </header>
+    <Squares/>
+    <Legend/>
+    <Stretches/>
+  </section>
+}
+
+view Squares() {
+  <div
+    class="squares zoom-{@zoom.name}"
+    role="grid"
+    tabindex="0"
+    aria-label="The best choice, by margin and seconds left"
+    aria-activedescendant="square-{analysis.situation.margin}-{analysis.situation.seconds}"
+    on.keydown.left.prevent={step(0, -1)}
+    on.keydown.right.prevent={step(0, 1)}
+    on.keydown.up.prevent={step(1, 0)}
+    on.keydown.down.prevent={step(-1, 0)}
+  >
+    for i, row in @rows key i {
+      <div class="line" role="row">
+        <span role="rowheader">{words.score(row[0].situation.margin)}</span>
+        for j, cell in row key j {
+          <Square
+            cell={cell}
+            flips_above={i > 0 and cell.flips_from(@rows[i - 1][j])}
+            flips_before={j > 0 and cell.flips_from(row[j - 1])}
+          />
+        }
+      </div>
+    }
+    <div class="line axis" aria-hidden="true">
+      <span>"Clock"</span>
+      for seconds in 1..=@zoom.seconds {
+        <span>
+          if seconds == 1 or seconds % (@zoom.seconds / 6) == 0 { "{seconds}s" }
+        </span>
+      }
+    </div>
+  </div>
+}
+
+view Square(cell: Cell, flips_above: Bool, flips_before: Bool) {
+  live description = describe(cell)
+
+  <div
+    id="square-{cell.situation.margin}-{cell.situation.seconds}"
+    class="square {color(cell.call())} depth-{depth(cell)}"
+    class.fouled={cell.advice.fouled_first is not none}
+    class.flips-above={flips_above}
+    class.flips-before={flips_before}
+    role="gridcell"
+    aria-selected={cell.situation == analysis.situation}
+    aria-label={@description}
+    data-tip={@description}
+    on.click={go_to(cell.situation)}
+  >
+    {words.short_percent(cell.advice.chance())}
+  </div>
+}
+
+view Legend() {
+  live choices =
+    Choice.all.filter(choice => @rows.any(row => row.any(cell => cell.call() == choice)))
+
+  <ul class="legend">
+    for choice in @choices {
+      <li><i class={color(choice)}></i>{words.choice(choice, @turn.phase)}</li>
+    }
+    <li><i class="choice-any"></i>"Toss-up"</li>
+    if @turn == :ours {
+      <li><i class="fouled"></i>"They should foul first"</li>
+    }
+    <li class="numbers">"Numbers: our % chance to win"</li>
+  </ul>
+}
+
+// The selected row, in words.
+view Stretches() {
+  live margin = analysis.situation.margin
+
+  <div class="stretches">
+    <h3>{words.score(@margin)}</h3>
+    for stretch in flips.stretches(@rows[@zoom.margin - @margin]) key stretch.first {
+      <button
+        class="small {color(stretch.call)}"
+        aria-current={stretch.first <= analysis.situation.seconds <= stretch.last}
+        on.click={go_to(Situation { ..analysis.situation, seconds: stretch.last })}
+      >
+        <b>{call_name(stretch.call, @turn.phase)}</b> " {seconds_in(stretch)}"
+      </button>
+    }
+  </div>
+}
+
+// Keeps the zoom as it is, so that the squares don't move under the pointer.
+fn go_to(situation: Situation) {
+  @chosen_zoom = @zoom
+  analysis.ask(situation)
+}
+
+fn step(points: Int, seconds: Int) {
+  now = analysis.situation
+  margin = Lead.of(now.margin + points) else return
+  go_to(Situation { ..now, margin, seconds: TimeLeft.of(now.seconds + seconds) else return })
+}
+
+fn describe(cell: Cell) -> Text {
+  situation = cell.situation
+  call = call_name(cell.call(), situation.turn.phase)
+  plan = if cell.advice.fouled_first is none { call } else { "Expect a foul" }
+  moment = "{words.score(situation.margin)}, {words.clock(situation.seconds)}"
+  "{moment}: {plan}. We win {words.percent(cell.advice.chance())}."
+}
+
+fn call_name(call: Choice?, phase: Phase) -> Str {
+  if call is some(choice) { words.choice(choice, phase) } else { "Toss-up" }
+}
+
+fn seconds_in(stretch: Stretch) -> Text {
+  if stretch.first == stretch.last {
+    "{stretch.first} s"
+  } else {
+    "{stretch.first}–{stretch.last} s"
+  }
+}
+
+fn color(call: Choice?) -> HtmlName {
+  if call is some(choice) { "choice-{choice.name}" } else { "choice-any" }
+}
+
+// A square's color deepens at edges of half a percentage point, two points and five.
+fn depth(cell: Cell) -> Int {
+  [5_000_000, 20_000_000, 50_000_000].count(edge => cell.advice.edge() >= edge)
+}

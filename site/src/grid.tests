@@ -1,0 +1,75 @@
+import test_tabs { css, open_tab }
+
+with test_tabs
+
+test "the squares show the chances worked out by hand" {
+  tab = open_tab("/")
+  tab.click("Our ball")
+
+  // With 1 to 4 seconds, a two is made 10% to 40% of the time, and we get a shot in 90% of games.
+  expect [1, 2, 3, 4].map(second => tab.texts(css("#square--1-{second}"))[0])
+    == ["9", "18", "27", "36"]
+  expect tab.attribute(css("#square--1-2"), "aria-label")
+    == "Down 1, 0:02: Quick two. We win 18.0%."
+  expect tab.count(css("#square--1-2.choice-shoot_two.depth-3")) == 1
+  expect tab.count(css("#square--2-2.choice-shoot_three.depth-2")) == 1
+  expect tab.count(css("#square--4-2.choice-any")) == 1
+  expect tab.count(css("#square-1-20.fouled")) == 1 and tab.count(css("#square--1-2.fouled")) == 0
+  expect tab.attribute(css("#square-1-20"), "aria-label")
+    == "Up 1, 0:20: Expect a foul. We win 82.8%."
+}
+
+test "the axes and the legend name what's drawn" {
+  tab = open_tab("/")
+  margins = tab.texts(css("[role=rowheader]"))
+  expect margins.size == 13 and margins[0] == "Up 6" and margins[6] == "Tied"
+  expect tab.count(css(".line:nth-child(4) > #square-3-10:nth-child(11)")) == 1
+  expect tab.texts(css(".axis > :nth-child(11)")) == ["10s"]
+  expect tab.texts(css(".legend li"))[..3] == ["Defend", "Foul", "Toss-up"]
+}
+
+test "a line is drawn where the call flips, and the selected row is put into words" {
+  tab = open_tab("/")
+  expect tab.texts(css(".stretches button"))
+    == ["Defend 1–2 s", "Foul 3–9 s", "Defend 10–11 s", "Foul 12 s", "Defend 13–30 s"]
+  expect List
+      .filled_by(30, i => i + 1)
+      .filter(second => tab.count(css("#square-3-{second}.flips-before")) == 1)
+    == [3, 10, 12, 13]
+  expect tab.count(css("#square-0-20.flips-above")) == 1
+  expect tab.count(css("#square-1-20.flips-above")) == 0
+
+  tab.click("Foul 3–9 s")
+  expect tab.texts(css(".reading")) == ["Up 3", "0:09"]
+  expect tab.texts(css(".verdict h2")) == ["Foul"]
+  expect tab.texts(css(".stretches [aria-current=true]")) == ["Foul 3–9 s"]
+}
+
+test "the grid follows the rates" {
+  tab = open_tab("/")
+  tab.type("Their threes", "0")
+  expect tab.count(css("#square-3-5.choice-defend")) == 1
+  expect tab.texts(css("#square-3-5")) == ["100"]
+}
+
+test "a click or an arrow key moves the situation, as far as the grid goes" {
+  tab = open_tab("/")
+  tab.click(css("#square--2-2"))
+  expect tab.texts(css(".reading")) == ["Down 2", "0:02"]
+  for key in ["left", "left", "up"] { tab.press_in(css(".squares"), key) }
+  expect tab.texts(css(".reading")) == ["Down 1", "0:01"]
+  for key in ["right", "down", "down"] { tab.press_in(css(".squares"), key) }
+  expect tab.attribute(css(".square[aria-selected=true]"), "id") == "square--3-2"
+}
+
+test "the grid widens to show the situation, and a click doesn't narrow it again" {
+  tab = open_tab("/")
+  tab.type("Clock", "31")
+  expect tab.count(css(".square")) == 25 * 60 and tab.is_disabled("Last 30 s")
+  tab.click(css("#square-0-5"))
+  expect tab.count(css(".square")) == 25 * 60
+  tab.click("Last 30 s")
+  expect tab.count(css(".square")) == 13 * 30
+  tab.type("Margin", "-7")
+  expect tab.texts(css(".stretches h3")) == ["Down 7"]
+}
