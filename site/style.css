@@ -11,6 +11,7 @@
   --three: light-dark(#cc8400, #ffc247);
   --make: light-dark(#3d9435, #7bd66f);
   --miss: light-dark(#d13d8c, #ff86c3);
+  --twig: light-dark(#c9bfae, #5b554a);
   --page-margin: max(1rem, (100% - 82rem) / 2, 2.5%);
 }
 

@@ -1,6 +1,8 @@
 import site
 import widgets/toasts
 import widgets/tooltips
+import ./analysis
+import ./diagram { Diagram }
 import ./grid { Grid }
 import ./rates { Rates }
 import ./scoreboard { Scoreboard }
@@ -21,7 +23,11 @@ view Page() {
       <Verdict/>
     </header>
     <main class="workbench">
-      <div class="findings"><Grid/></div>
+      <div class="findings">
+        <Grid/>
+        // A new situation starts the walk down the tree afresh.
+        <Diagram key={analysis.situation}/>
+      </div>
       <Rates/>
     </main>
     <toasts.ToastList/>

@@ -1,5 +1,3 @@
-section { container-type: inline-size; }
-
 .squares { display: grid; margin-top: 0.9rem; border-radius: 0.25rem; outline-offset: 4px; user-select: none; }
 .line { display: grid; grid-template-columns: 3.6rem; grid-auto-columns: minmax(0, 1fr); grid-auto-flow: column; }
 .line > span { align-self: center; color: var(--muted-foreground); font-size: 0.72rem; line-height: 1; white-space: nowrap; }
@@ -55,7 +53,7 @@ section:has(.zoom-wide) .numbers { display: none; }
 .stretches button { border-color: transparent; background: color-mix(in oklab, var(--choice) 18%, var(--card)); font-weight: 400; }
 .stretches button[aria-current="true"] { border-color: var(--choice); box-shadow: 0 0 0 1px var(--choice); }
 
-@container (max-width: 40rem) {
+@media (max-width: 46rem) {
   .square { font-size: 0; }
   .legend .numbers { display: none; }
   .line { grid-template-columns: 3.1rem; }

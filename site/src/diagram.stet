@@ -1,0 +1,86 @@
+// Draws the tree, and lets a person walk down it.
+import icons { Icon }
+import ./analysis
+import ./model { certain }
+import ./narration
+import ./play { sure }
+import ./tree { Branch, Fork, Step }
+import ./words
+
+const levels = 3
+
+pub view Diagram() {
+  var steps = List<Step>()
+  live start = tree.root(analysis.solution, analysis.situation)
+  live trail = tree.follow(analysis.solution, @start, @steps)
+  live here = @trail.last()?.to else @start
+  live chance = @trail.last()?.chance else analysis.advice.chance()
+
+  fn go_back_to(count: Int) { @steps = @trail[..count].map(it => it.step) }
+  fn go_on(more: [Step]) { @steps = @trail.map(it => it.step) + more }
+
+  <section class="panel" aria-label="How it plays out" tabindex="-1">
+    <header>
+      <hgroup>
+        <h2>"How it plays out"</h2>
+        <p>"Each box has our chance of winning from there. Pick one to follow it."</p>
+      </hgroup>
+    </header>
+    <nav aria-label="Play by play">
+      <button class="small ghost" disabled={@trail.is_empty()} on.click={go_back_to(0)}>
+        "Start"
+      </button>
+      for i, branch in @trail key i {
+        <Icon name={icons.chevron_right}/>
+        <button class="small ghost" disabled={i == @trail.size - 1} on.click={go_back_to(i + 1)}>
+          {narration.title(branch)}
+        </button>
+      }
+    </nav>
+    <p class="root" role="status">
+      <span>{narration.state(@here.position)}</span> <b>{words.percent(@chance)}</b>
+    </p>
+    <Branches fork={@here} level={1} on.pick={go_on(value)}/>
+  </section>
+}
+
+// Every first branch is opened, and after that only the likeliest, which keeps the tree readable.
+view Branches(fork: Fork, level: Int, on.pick: List<Step>) {
+  live branches = tree.branches(analysis.solution, fork)
+  live likeliest = @branches.max_by(it => it.odds)
+
+  if @likeliest is some(likeliest) {
+    <ul class="level-{level}">
+      for branch in @branches key branch.step {
+        <li style.--weight={F64(branch.odds) / F64(sure)}>
+          <Node
+            branch={branch}
+            note={narration.note(branch, likeliest)}
+            on.pick={on.pick([branch.step])}
+          />
+          if level == 1 or (level < levels and branch == likeliest) {
+            <Branches fork={branch.to} level={level + 1} on.pick={on.pick([branch.step] + value)}/>
+          }
+        </li>
+      }
+    </ul>
+  }
+}
+
+view Node(branch: Branch, note: Str, on.pick) {
+  live is_best = branch.step is :chose(_) and branch.odds == sure
+
+  <button class="plain node {color(branch.step)}" class.best={@is_best} on.click={on.pick()}>
+    if branch.step is :happened(_) {
+      <span class="odds">{words.percent(branch.odds * (certain / sure))}</span>
+    }
+    <span class="title">{narration.title(branch)}</span>
+    <b>{words.percent(branch.chance)}</b>
+    <small>{note}</small>
+    <span class="fill" style.width="{F64(branch.chance) / 1e7}%"></span>
+  </button>
+}
+
+fn color(step: Step) -> HtmlName {
+  if step is :chose(choice) { "choice-{choice.name}" } else { "luck" }
+}

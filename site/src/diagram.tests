@@ -1,0 +1,63 @@
+import test_tabs { css, open_tab }
+
+with test_tabs
+
+test "a last shot branches as worked out by hand" {
+  tab = open_tab("/")
+  tab.click("Our ball")
+  tab.click(css("#square--2-2"))
+  expect tab.texts(css(".root > *")) == ["Down 2 · 0:02 · our ball", "11.7%"]
+  expect tab.texts(css(".level-1 > li > .node > :not(.fill)")) == [
+    "We take a quick two", "9.0%", "Costs us 2.7% of games",
+    "We take a quick three", "11.7%", "Our best choice",
+  ]
+  expect tab.texts(css(".level-2 .odds")) == ["18.0%", "72.0%", "10.0%", "11.7%", "78.3%", "10.0%"]
+  expect tab.texts(css(".level-2 b")) == ["50.0%", "0%", "0%", "100%", "0%", "0%"]
+  expect tab.texts(css(".level-2 small"))[..4]
+    == ["Overtime", "We lose by 2", "We lose by 2", "We win by 1"]
+}
+
+test "their best reply is the one that leaves us least, and it's the one that's opened" {
+  tab = open_tab("/")
+  expect tab.texts(css(".level-2 > li > .node:not(.luck) b")) == ["97.9%", "90.8%", "87.8%"]
+  expect tab.texts(css(".best .title")) == ["We defend", "They take a quick three"]
+  expect tab.texts(css(".level-3 .title"))[..4]
+    == ["The three is good", "Miss, their rebound", "Miss, our rebound", "Turnover"]
+  expect tab.texts(css(".level-3 small")) == [
+    "Tied · 0:15 · our ball",
+    "Up 3 · 0:14 · their ball",
+    "Up 3 · 0:14 · our ball",
+    "Up 3 · 0:15 · our ball",
+    "Up 2 · 0:18 · they shoot one",
+    "Up 3 · 0:18 · they shoot one",
+  ]
+}
+
+test "a branch can be followed, and retraced" {
+  tab = open_tab("/")
+  tab.click(css(".node .title", text: "Free throw is good"))
+  expect tab.texts(css("nav button")) == ["Start", "We foul", "Clean foul", "Free throw is good"]
+  expect tab.texts(css(".root > *")) == ["Up 2 · 0:18 · they shoot one", "85.0%"]
+  tab.click(css("nav button", text: "We foul"))
+  expect tab.texts(css(".level-1 > li > .node .odds")) == ["96.0%", "4.0%"]
+  tab.click("Start")
+  expect tab.texts(css(".root > *")) == ["Up 3 · 0:20 · their ball", "87.8%"]
+}
+
+test "a walk outlasts a change of rates as far as it can, but not a new situation" {
+  tab = open_tab("/")
+  tab.click(css(".node .title", text: "Late foul, on a three"))
+  tab.type("Our late fouls", "9")
+  expect tab.texts(css("nav button")) == ["Start", "We foul", "Late foul, on a three"]
+  tab.type("Our late fouls", "0")
+  expect tab.texts(css("nav button")) == ["Start", "We foul"]
+  tab.click("One second less")
+  expect tab.texts(css("nav button")) == ["Start"]
+}
+
+test "the tree begins with their foul, if that's their best move" {
+  tab = open_tab("/")
+  tab.click("Our ball")
+  expect tab.texts(css(".level-1 > li > .best .title")) == ["They foul"]
+  expect tab.texts(css(".level-1 > li > .best b")) == tab.texts(css(".root b"))
+}
