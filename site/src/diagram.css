@@ -17,6 +17,7 @@ nav button:disabled { color: var(--foreground); opacity: 1; }
 }
 
 .root b { color: #fff; }
+.root.final { display: flex; justify-content: center; padding: 3rem 1rem; font-size: 2rem; text-shadow: 0 0 1.2rem #ff9d0077; }
 
 /* A list hangs from a trunk on its left, and each item has a twig that's as thick as it's likely. */
 ul { --reach: 3.4rem; margin: 0; padding: 0; list-style: none; }

@@ -8,6 +8,7 @@ import ./tree { Branch, Fork, Step }
 import ./words
 
 const levels = 3
+const pause_between_steps = 900ms
 
 pub view Diagram() {
   var steps = List<Step>()
@@ -15,9 +16,23 @@ pub view Diagram() {
   live trail = tree.follow(analysis.solution, @start, @steps)
   live here = @trail.last()?.to else @start
   live chance = @trail.last()?.chance else analysis.advice.chance()
+  live taken = @trail.map(it => it.step)
 
-  fn go_back_to(count: Int) { @steps = @trail[..count].map(it => it.step) }
-  fn go_on(more: [Step]) { @steps = @trail.map(it => it.step) + more }
+  // Both teams make their best choices, and the dice decide the rest.
+  action play_out() {
+    skip if running
+
+    if @here.position.is_over() { @steps = [] }
+    while tree.rolled(tree.branches(analysis.solution, @here), Random.below(sure)) is some(branch) {
+      @steps = @taken + [branch.step]
+      if not @here.position.is_over() { await sleep(pause_between_steps) }
+    }
+  }
+
+  fn go_to(steps: List<Step>) {
+    play_out.stop()
+    @steps = steps
+  }
 
   <section class="panel" aria-label="How it plays out" tabindex="-1">
     <header>
@@ -25,22 +40,37 @@ pub view Diagram() {
         <h2>"How it plays out"</h2>
         <p>"Each box has our chance of winning from there. Pick one to follow it."</p>
       </hgroup>
+      <button
+        class="primary"
+        on.click={if play_out.running { play_out.stop() } else { play_out() }}
+      >
+        <Icon name={icons.dices}/>
+        if play_out.running {
+          "Pause"
+        } else if @here.position.is_over() {
+          "Play again"
+        } else {
+          "Play it out"
+        }
+      </button>
     </header>
     <nav aria-label="Play by play">
-      <button class="small ghost" disabled={@trail.is_empty()} on.click={go_back_to(0)}>
-        "Start"
-      </button>
+      <button class="small ghost" disabled={@trail.is_empty()} on.click={go_to([])}>"Start"</button>
       for i, branch in @trail key i {
         <Icon name={icons.chevron_right}/>
-        <button class="small ghost" disabled={i == @trail.size - 1} on.click={go_back_to(i + 1)}>
+        <button
+          class="small ghost"
+          disabled={i == @trail.size - 1}
+          on.click={go_to(@taken[..i + 1])}
+        >
           {narration.title(branch)}
         </button>
       }
     </nav>
-    <p class="root" role="status">
+    <p class="root" class.final={@here.position.is_over()} role="status">
       <span>{narration.state(@here.position)}</span> <b>{words.percent(@chance)}</b>
     </p>
-    <Branches fork={@here} level={1} on.pick={go_on(value)}/>
+    <Branches fork={@here} level={1} on.pick={go_to(@taken + value)}/>
   </section>
 }
 

@@ -1,4 +1,4 @@
-import test_tabs { css, open_tab }
+import test_tabs { css, open_tab, wait }
 
 with test_tabs
 
@@ -60,4 +60,30 @@ test "the tree begins with their foul, if that's their best move" {
   tab.click("Our ball")
   expect tab.texts(css(".level-1 > li > .best .title")) == ["They foul"]
   expect tab.texts(css(".level-1 > li > .best b")) == tab.texts(css(".root b"))
+}
+
+test "a game is played out to the buzzer by the best choices, and can be played again" {
+  tab = open_tab("/")
+  tab.click("Our ball")
+  tab.click(css("#square--2-2"))
+  tab.type("Our threes", "0")
+  tab.type("Our turnovers", "100")
+  for button in ["Play it out", "Play again"] {
+    tab.click(button)
+    expect tab.texts(css("nav button")) == ["Start", "We take a quick two"]
+    wait(1s)
+    expect tab.texts(css("nav button")) == ["Start", "We take a quick two", "Turnover"]
+    expect tab.texts(css(".root > *")) == ["We lose by 2", "0%"]
+  }
+}
+
+test "a game that's playing stops for Pause, a step back or a new situation" {
+  interruption = each("Pause", "Start", "One point more")
+  tab = open_tab("/")
+  tab.click("Play it out")
+  expect tab.texts(css("nav button")) == ["Start", "We defend"]
+  tab.click(interruption)
+  trail = tab.texts(css("nav button"))
+  wait(3s)
+  expect tab.texts(css("nav button")) == trail and tab.is_visible("Play it out")
 }

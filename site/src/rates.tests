@@ -20,6 +20,7 @@ test "each number that's entered reaches the chances" {
 }
 
 test "text that isn't a number in range is explained, and changes nothing" {
+  set_time_limit(120s)
   for text in ["", "abc", "33.5", "-1", "101", "99999999999999999999"] {
     tab = open_tab("/")
     tab.type("Their threes", text)

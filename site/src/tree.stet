@@ -96,3 +96,19 @@ pub fn follow(solution: Solution, start: Fork, steps: [Step]) -> List<Branch> {
 
   taken
 }
+
+// Each branch gets a share of the rolls from 0 up to `sure`, in proportion to its odds.
+pub fn rolled(branches: [Branch], roll: Odds) -> Branch? {
+  claim if result is some(branch) { branches.has(branch) and branch.odds > 0 }
+  claim if result is none { roll >= branches.sum(it => it.odds) }
+
+  var passed = 0
+  for done, branch in branches {
+    invariant passed == branches[..done].sum(it => it.odds) and passed <= roll
+
+    passed += branch.odds
+    if roll < passed { return branch }
+  }
+
+  none
+}
