@@ -2,6 +2,7 @@ import site
 import widgets/toasts
 import widgets/tooltips
 import ./analysis
+import ./classics { Classics }
 import ./diagram { Diagram }
 import ./grid { Grid }
 import ./rates { Rates }
@@ -21,6 +22,7 @@ view Page() {
       </div>
       <Scoreboard/>
       <Verdict/>
+      <Classics/>
     </header>
     <main class="workbench">
       <div class="findings">
