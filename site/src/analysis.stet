@@ -1,13 +1,15 @@
 // What has been entered, and the answers that follow from it.
+import router
 import ./advice { advise }
 import ./input { Input }
+import ./link
 import ./position { max_seconds }
 import ./setup { Setup }
 import ./situation { Situation }
 import ./solver { solve }
 
-pub var situation = Situation {}
-pub var setup = Setup {}
+pub var situation = link.read_situation(router.query("game") else "") else Situation {}
+pub var setup = link.read_setup(router.query("numbers") else "") else Setup {}
 
 // The whole minute is solved at once, so a new score or clock needs only a lookup.
 pub live solution = solve(@setup, max_seconds)

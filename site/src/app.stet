@@ -7,6 +7,7 @@ import ./diagram { Diagram }
 import ./grid { Grid }
 import ./rates { Rates }
 import ./scoreboard { Scoreboard }
+import ./sharing { CopyLink }
 import ./verdict { Verdict }
 
 const config = site.Config { base: "./" }
@@ -19,6 +20,7 @@ view Page() {
           <h1>"Foul " <em>"or"</em> " Defend"</h1>
           <p>"The last minute of a basketball game, solved backward from the buzzer."</p>
         </hgroup>
+        <CopyLink/>
       </div>
       <Scoreboard/>
       <Verdict/>

@@ -20,6 +20,12 @@ pub table Span | label: Str       | low: Int | high: Int {
 
 pub type Input = rate(Side, Rate) | span(Span) | overtime
 
+// Links list their numbers in this order.
+pub const all_inputs: List<Input> =
+  Side.all.flat_map(side => Rate.all.map(rate => Input.rate(side, rate)))
+    + Span.all.map(span => Input.span(span))
+    + [Input.overtime]
+
 pub fn Input.low(self) -> Int {
   if self is :span(span) { span.low } else { 0 }
 }

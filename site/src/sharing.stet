@@ -1,0 +1,44 @@
+// Keeps the analysis in the page's address, so that it outlasts a reload and can be sent to
+// someone.
+import browser
+import icons { Icon }
+import router
+import widgets/toasts
+import ./analysis
+import ./link
+
+live game = link.write_situation(analysis.situation)
+live numbers = link.write_setup(analysis.setup)
+
+task warn_of_damaged_link {
+  if router.query("game") is some(text) and link.read_situation(text) is none {
+    toasts.show("The link's score and clock couldn't be read, so this is an example.", kind: :error)
+  }
+
+  if router.query("numbers") is some(text) and link.read_setup(text) is none {
+    toasts.show("The link's rates couldn't be read, so these are the usual ones.", kind: :error)
+  }
+}
+
+task update_address {
+  restart on @game, @numbers
+
+  // Browsers limit how often an address may change, so this waits for a slider to come to rest.
+  await sleep(200ms)
+  router.replace("?game={@game}&numbers={@numbers}")
+}
+
+action copy_link() {
+  skip if running
+
+  page = "{window.location.origin}{window.location.pathname}"
+  if await Clipboard.write("{page}?game={@game}&numbers={@numbers}") {
+    toasts.show("The link is copied, with all your numbers.", kind: :success)
+  } else {
+    toasts.show("This browser wouldn't copy it. Use the address bar instead.", kind: :error)
+  }
+}
+
+pub view CopyLink() {
+  <button class="ghost" on.click={copy_link()}><Icon name={icons.link}/>"Copy link"</button>
+}

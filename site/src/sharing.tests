@@ -1,0 +1,40 @@
+import test_tabs { css, open_tab, wait }
+
+with test_tabs
+
+test "a reload keeps what was entered" {
+  tab = open_tab("/")
+  tab.click("Miss it on purpose?")
+  tab.type("Their threes", "41")
+  wait(250ms)
+  tab.reload()
+  expect tab.texts(css(".reading, .turns [aria-pressed=true]"))
+    == ["Down 2", "0:03", "Our last free throw"]
+  expect tab.value("Their threes") == "41" and tab.value("Our threes") == "33"
+  expect tab.count(css(".toast")) == 0
+}
+
+test "a link that's copied straight after a change has that change" {
+  tab = open_tab("/")
+  tab.type("Margin", "-1")
+  tab.type("Shot clock", "30")
+  tab.click("Copy link")
+  query = "?game=-1_20_theirs&numbers=50_33_76_28_14_10_4_50_33_76_28_14_10_4_5_2_1_30_50"
+  expect (tab.copied() else "").ends_with("/{query}")
+  expect open_tab("/{query}", browser: "friend").value("Shot clock") == "30"
+}
+
+test "a damaged link is pointed out, and its good half is used" {
+  tab = open_tab("/?game=-4_9_ours&numbers=50_33")
+  expect tab.texts(css(".reading")) == ["Down 4", "0:09"]
+  expect tab.is_visible("The link's rates couldn't be read, so these are the usual ones.")
+  tab.visit("/?game=99_9_ours")
+  expect tab.is_visible("The link's score and clock couldn't be read, so this is an example.")
+}
+
+test "updating the address leaves a half-typed field alone" {
+  tab = open_tab("/")
+  tab.type("Their threes", "4")
+  wait(250ms)
+  expect tab.is_focused("Their threes") and tab.address().contains("_50_4_76_")
+}
