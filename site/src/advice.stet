@@ -49,6 +49,8 @@ pub fn opening(situation: Situation) -> Position {
 
 pub fn Advice.chance(self) -> Chance { @fouled_first else @best.chance }
 
+pub fn Advice.expects_foul(self) -> Bool { @fouled_first is not none }
+
 // How much the best choice gains over the next.
 pub fn Advice.edge(self) -> Chance {
   if @runner_up is some(other) { @best.chance - other.chance } else { 0 }

@@ -9,6 +9,7 @@ import ./rates { Rates }
 import ./scoreboard { Scoreboard }
 import ./sharing { CopyLink }
 import ./verdict { Verdict }
+import ./what_if { WhatIf }
 
 const config = site.Config { base: "./" }
 
@@ -31,6 +32,7 @@ view Page() {
         <Grid/>
         // A new situation starts the walk down the tree afresh.
         <Diagram key={analysis.situation}/>
+        <WhatIf/>
       </div>
       <Rates/>
     </main>

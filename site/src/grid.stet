@@ -79,7 +79,7 @@ view Square(cell: Cell, flips_above: Bool, flips_before: Bool) {
   <div
     id="square-{cell.situation.margin}-{cell.situation.seconds}"
     class="square {color(cell.call())} depth-{depth(cell)}"
-    class.fouled={cell.advice.fouled_first is not none}
+    class.fouled={cell.advice.expects_foul()}
     class.flips-above={flips_above}
     class.flips-before={flips_before}
     role="gridcell"
@@ -141,7 +141,7 @@ fn step(points: Int, seconds: Int) {
 fn describe(cell: Cell) -> Text {
   situation = cell.situation
   call = call_name(cell.call(), situation.turn.phase)
-  plan = if cell.advice.fouled_first is none { call } else { "Expect a foul" }
+  plan = if cell.advice.expects_foul() { "Expect a foul" } else { call }
   moment = "{words.score(situation.margin)}, {words.clock(situation.seconds)}"
   "{moment}: {plan}. We win {words.percent(cell.advice.chance())}."
 }

@@ -21,10 +21,11 @@ pub table Span | label: Str       | low: Int | high: Int {
 pub type Input = rate(Side, Rate) | span(Span) | overtime
 
 // Links list their numbers in this order.
-pub const all_inputs: List<Input> =
-  Side.all.flat_map(side => Rate.all.map(rate => Input.rate(side, rate)))
-    + Span.all.map(span => Input.span(span))
-    + [Input.overtime]
+pub const all_inputs: List<Input> = Side.all.flat_map(
+  side => Rate.all.map(rate => Input.rate(side, rate))
+)
+  + Span.all.map(span => Input.span(span))
+  + [Input.overtime]
 
 pub fn Input.low(self) -> Int {
   if self is :span(span) { span.low } else { 0 }
@@ -39,6 +40,10 @@ pub table Input.label(self) -> Text {
   :rate(:them, rate) => "Their {rate.label.lower_ascii()}"
   :span(span)        => span.label
   :overtime          => "We win overtime"
+}
+
+pub fn Input.unit(self) -> Str {
+  if self is :span(_) { "s" } else { "%" }
 }
 
 pub fn Input.value_in(self, setup: Setup) -> Int {

@@ -18,17 +18,17 @@ pub view Rates() {
     for rate in Rate.all {
       <div class="pair">
         <p>{rate.label} " " <small>{rate.hint}</small></p>
-        <Field input={:rate(:us, rate)} unit="%"/>
-        <Field input={:rate(:them, rate)} unit="%"/>
+        <Field input={:rate(:us, rate)}/>
+        <Field input={:rate(:them, rate)}/>
       </div>
     }
     <div class="single">
       <p>{Input.overtime.label()}</p>
-      <Field input={:overtime} unit="%"/>
+      <Field input={:overtime}/>
     </div>
     <h3 class="heads">"Seconds"</h3>
     for span in Span.all {
-      <div class="single"><p>{span.label}</p><Field input={:span(span)} unit="s"/></div>
+      <div class="single"><p>{span.label}</p><Field input={:span(span)}/></div>
     }
     if @timing.foul > @timing.shot {
       <p class="alert warning">
@@ -49,7 +49,7 @@ action reset() {
 // What's being typed in a field, what the field held beforehand, and what it now stands for.
 data Draft { text: Text, before: Int, number: Int }
 
-view Field(input: Input, unit: Str) {
+view Field(input: Input) {
   var draft: Draft? = none
   live number = input.value_in(analysis.setup)
 
@@ -84,7 +84,7 @@ view Field(input: Input, unit: Str) {
       on.input={type_in(value)}
       on.blur={@draft = none}
     />
-    <span>{unit}</span>
+    <span>{input.unit()}</span>
     if @is_invalid {
       <small role="alert">"Enter a whole number from {input.low()} to {input.high()}."</small>
     }

@@ -22,7 +22,7 @@ pub data Branch {
 
 // The tree begins with our choice, unless their best move is to foul before we can make it.
 pub fn root(solution: Solution, situation: Situation) -> Fork {
-  is_fouled = advise(solution, situation).fouled_first is not none
+  is_fouled = advise(solution, situation).expects_foul()
   Fork { position: if is_fouled { opening(situation) } else { situation.position() } }
 }
 

@@ -12,7 +12,7 @@ pub view Verdict() {
   <section class="verdict choice-{@advice.best.choice.name}" aria-label="The call">
     <div role="status">
       <p class="eyebrow">"The call · we win {words.percent(@advice.chance())}"</p>
-      <h2 class.fouled={@advice.fouled_first is not none}>{headline(@advice, @phase)}</h2>
+      <h2 class.fouled={@advice.expects_foul()}>{words.call(@advice, @phase)}</h2>
       <p class="reason">{reason(@advice, @phase)}</p>
     </div>
     <ul>
@@ -31,16 +31,8 @@ view Bar(chance: Chance) {
   <span class="bar"><span style.width="{F64(chance) / 1e7}%"></span></span>
 }
 
-fn headline(advice: Advice, phase: Phase) -> Str {
-  if advice.fouled_first is not none {
-    "Expect a foul"
-  } else {
-    words.choice(advice.best.choice, phase)
-  }
-}
-
 fn reason(advice: Advice, phase: Phase) -> Text {
-  if advice.fouled_first is not none {
+  if advice.expects_foul() {
     return "Their best move is to foul at once. If they let us play instead:"
   }
 

@@ -1,4 +1,5 @@
 // How numbers and choices are put into words.
+import ./advice { Advice }
 import ./model { Chance, certain }
 import ./position { Choice, Phase }
 
@@ -31,6 +32,10 @@ pub fn short_percent(chance: Chance) -> Text {
 pub fn points(chance: Chance) -> Text { "{tenths(chance) / 10}.{tenths(chance) % 10}" }
 
 fn tenths(chance: Chance) -> Int { (chance + certain / 2000) / (certain / 1000) }
+
+pub fn call(advice: Advice, phase: Phase) -> Str {
+  if advice.expects_foul() { "Expect a foul" } else { choice(advice.best.choice, phase) }
+}
 
 pub table choice(chosen: Choice, phase: Phase) -> Str {
   :defend          | _        => "Defend"

@@ -1,0 +1,21 @@
+.trials { --background: var(--card); margin-top: 0.75rem; transition: opacity 0.15s; }
+.more { margin-top: 0.5rem; }
+.stale { opacity: 0.4; }
+
+.result {
+  display: inline-grid;
+  grid-template-columns: 3.4rem 1fr auto;
+  gap: 0.4rem;
+  width: 16rem;
+  margin-left: -0.5rem;
+  padding: 0.2rem 0.5rem;
+  border-radius: 0.4rem;
+  font-variant-numeric: tabular-nums;
+  text-align: left;
+  white-space: nowrap;
+}
+
+.result b { font-weight: 400; }
+.result:hover { box-shadow: 0 0 0 2px #ffb52e; }
+.changed { background: color-mix(in oklab, var(--choice) 24%, var(--card)); }
+.changed b { font-weight: 700; }

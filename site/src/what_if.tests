@@ -1,0 +1,50 @@
+import test_tabs { css, open_tab, wait }
+
+with test_tabs
+
+test "the trials for a last shot are those worked out by hand" {
+  tab = open_tab("/?game=-2_2_ours")
+  wait(1s)
+
+  // A hurried three wins 90% × 13% of games, and a hurried two 90% × 20% × 50%. Ten points more
+  // on twos or in overtime still leaves the two short, at 10.8%.
+  expect tab.texts(css("tbody tr:first-child td"))
+    == ["Our threes now 33%", "At 23% Quick two 9.0%", "At 43% Quick three 15.3%"]
+  expect tab.texts(css(".changed")) == ["At 23% Quick two 9.0%"]
+  expect tab.texts(css("tbody tr:nth-child(2) td"))
+    == ["Getting a shot now 5s", "At 4s Quick three 14.4%", "At 6s Quick three 9.9%"]
+  expect tab.is_visible(
+    "For 1 of the 19 numbers, a small change flips the call. Pick one to apply it."
+  )
+  expect tab.count(css("tbody tr")) == 5
+  tab.click("Show all 19")
+  expect tab.count(css("tbody tr")) == 19
+}
+
+test "a trial can be applied, and the table is out of use until it has caught up" {
+  tab = open_tab("/?game=-2_2_ours")
+  wait(1s)
+  tab.click(css(".changed"))
+  expect tab.value("Our threes") == "23" and tab.texts(css(".verdict h2")) == ["Quick two"]
+  expect tab.is_visible("Working it out…") and tab.is_disabled(css(".changed"))
+  wait(1s)
+  expect tab.texts(css(".changed")).has("At 33% Quick three 11.7%")
+}
+
+test "a number isn't tried past its limit" {
+  tab = open_tab("/?game=-2_2_ours")
+  tab.type("Our turnovers", "0")
+  tab.type("Our threes", "95")
+  wait(1s)
+  expect tab.is_visible("At its limit")
+  expect tab.texts(css(".result")).has("At 100% Quick three 40.0%")
+
+  // With a quicker foul they'd send us to the line. Two shots tie 76%² of the time, and we win
+  // 45.5% of those, since they get a last heave. That's 26.3%, and three shots (4%) give 59.5%.
+  expect tab.texts(css(".changed")) == ["At 1s Expect a foul 27.6%"]
+
+  // With one second left, no foul is quick enough.
+  tab.click("One second less")
+  wait(1s)
+  expect tab.is_visible("The call holds through each of these changes. Pick one to apply it.")
+}
