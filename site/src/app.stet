@@ -2,6 +2,7 @@ import site
 import widgets/toasts
 import widgets/tooltips
 import ./analysis
+import ./assumptions { Assumptions }
 import ./classics { Classics }
 import ./diagram { Diagram }
 import ./grid { Grid }
@@ -33,6 +34,7 @@ view Page() {
         // A new situation starts the walk down the tree afresh.
         <Diagram key={analysis.situation}/>
         <WhatIf/>
+        <Assumptions/>
       </div>
       <Rates/>
     </main>
