@@ -44,13 +44,11 @@
 
 .workbench {
   display: grid;
-  grid-template-columns: minmax(0, 1fr) 21rem;
+  grid-template-columns: minmax(0, 1fr);
   gap: 1.25rem;
   align-items: start;
   padding: 1.25rem var(--page-margin) 3rem;
 }
-
-.findings { display: grid; grid-template-columns: minmax(0, 1fr); gap: 1.25rem; }
 
 .panel { padding: 1rem 1.25rem 1.25rem; border: 1px solid var(--border); border-radius: 1rem; background: var(--card); }
 .panel > header { display: flex; flex-wrap: wrap; gap: 0.5rem 1rem; align-items: center; justify-content: space-between; }
@@ -58,10 +56,21 @@
 .panel > header h2 { margin: 0; font-size: 1.15rem; }
 .panel > header p { margin: 0; color: var(--muted-foreground); }
 
-@media (max-width: 68rem) {
-  .workbench { grid-template-columns: minmax(0, 1fr); }
+/* Where there's room, the form has a column of its own, and stays in view as the rest scrolls. */
+@media (min-width: 68rem) {
+  .workbench { grid-template-columns: minmax(0, 1fr) 21rem; }
+
+  .workbench > aside {
+    position: sticky;
+    top: 1rem;
+    grid-area: 1 / 2 / span 4;
+    max-height: calc(100dvh - 2rem);
+    overflow-y: auto;
+  }
 }
 
 @media (max-width: 52rem) {
   .arena { grid-template-columns: minmax(0, 1fr); }
+  .workbench { gap: 0.75rem; padding: 0.75rem 0.5rem 2rem; }
+  .panel { padding-inline: 0.85rem; }
 }

@@ -29,14 +29,13 @@ view Page() {
       <Classics/>
     </header>
     <main class="workbench">
-      <div class="findings">
-        <Grid/>
-        // A new situation starts the walk down the tree afresh.
-        <Diagram key={analysis.situation}/>
-        <WhatIf/>
-        <Assumptions/>
-      </div>
+      <Grid/>
       <Rates/>
+
+      // A new situation starts the walk down the tree afresh.
+      <Diagram key={analysis.situation}/>
+      <WhatIf/>
+      <Assumptions/>
     </main>
     <toasts.ToastList/>
     <tooltips.Tooltips/>

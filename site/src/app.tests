@@ -1,4 +1,4 @@
-import test_tabs { css, open_tab }
+import test_tabs { css, open_tab, wait }
 
 with test_tabs
 
@@ -47,6 +47,8 @@ test "the page says when there's nothing to choose between" {
   tab.type("Clock", "4")
   tab.type("Margin", "12")
   expect tab.is_visible("It's a toss-up: “Foul” is as good, or nearly.")
+  tab.type("Margin", "-12")
+  expect tab.is_visible("Nothing wins from here, so the choice makes no difference.")
 }
 
 test "the dials step by one, and stop at their ends" {
@@ -74,4 +76,31 @@ test "each classic question sets the scoreboard, and gets its answer" {
     expect tab.texts(css(".reading, .verdict h2")) == [margin, clock, answer]
     expect tab.texts(css(".classics [aria-pressed=true]")) == [question]
   }
+}
+
+test "nothing spills off the side of a phone, a tablet or a laptop" {
+  set_time_limit(120s)
+  tab = open_tab("/?game=-12_36_ours")
+  wait(1s)
+  for width in [320, 390, 768, 860, 1100, 1440] {
+    tab.resize(width, 800)
+    expect not tab.overflows_horizontally(css("html"))
+    expect not tab.overflows_horizontally(css(".level-1"))
+    expect not tab.overflows_horizontally(css(".scoreboard"))
+  }
+}
+
+test "on a phone, a square is spelled out, and a pick in the tree stays in view" {
+  set_time_limit(120s)
+  tab = open_tab("/")
+  tab.resize(390, 700)
+  expect tab.texts(css(".readout")) == ["Up 3, 0:20: Defend. We win 87.8%."]
+  tab.click(css(".node .title", text: "Late foul, on a three"))
+  wait(1s)
+  expect 0.0 <= tab.bounding_box(css(".root")).y < 700.0
+}
+
+test "random use never breaks the page" {
+  set_time_limit(300s)
+  open_tab("/").run_random_steps(60)
 }

@@ -1,6 +1,6 @@
 section { container-type: inline-size; outline: none; }
 
-nav { display: flex; flex-wrap: wrap; align-items: center; margin: 0.6rem 0 0.5rem -0.5rem; color: var(--muted-foreground); }
+nav { scroll-margin-top: 5rem; display: flex; flex-wrap: wrap; align-items: center; margin: 0.6rem 0 0.5rem -0.5rem; color: var(--muted-foreground); }
 nav button:disabled { color: var(--foreground); opacity: 1; }
 
 .root {
@@ -17,7 +17,8 @@ nav button:disabled { color: var(--foreground); opacity: 1; }
 }
 
 .root b { color: #fff; }
-.root.final { display: flex; justify-content: center; padding: 3rem 1rem; font-size: 2rem; text-shadow: 0 0 1.2rem #ff9d0077; }
+.root.final { display: grid; gap: 0; padding: 2.5rem 1rem; text-align: center; }
+.root.final span { font-size: 2rem; text-shadow: 0 0 1.2rem #ff9d0077; }
 
 /* A list hangs from a trunk on its left, and each item has a twig that's as thick as it's likely. */
 ul { --reach: 3.4rem; margin: 0; padding: 0; list-style: none; }
@@ -66,6 +67,7 @@ small { grid-column: 1 / -1; color: var(--muted-foreground); font-size: 0.72rem;
   .node { width: calc((100cqw - 11.4rem) / 3); }
   li > ul { --reach: 2.9rem; margin: -0.2rem 0 0 0.5rem; }
   li > ul > li:first-child::before { top: 1.7rem; }
+  li > ul > li:only-child::before { height: 0; }
   li > ul > li:first-child::after { left: -0.5rem; width: calc(var(--reach) + 0.5rem); }
 }
 

@@ -32,6 +32,9 @@ pub view Diagram() {
   fn go_to(steps: List<Step>) {
     play_out.stop()
     @steps = steps
+
+    // The tree may get shorter, and leave the person looking at whatever is below it.
+    Window.scroll_into_view("play-by-play")
   }
 
   <section class="panel" aria-label="How it plays out" tabindex="-1">
@@ -54,7 +57,7 @@ pub view Diagram() {
         }
       </button>
     </header>
-    <nav aria-label="Play by play">
+    <nav id="play-by-play" aria-label="Play by play">
       <button class="small ghost" disabled={@trail.is_empty()} on.click={go_to([])}>"Start"</button>
       for i, branch in @trail key i {
         <Icon name={icons.chevron_right}/>
@@ -68,7 +71,7 @@ pub view Diagram() {
       }
     </nav>
     <p class="root" class.final={@here.position.is_over()} role="status">
-      <span>{narration.state(@here.position)}</span> <b>{words.percent(@chance)}</b>
+      <span>{narration.state(@here.position)}</span> <b>"{words.percent(@chance)} to win"</b>
     </p>
     <Branches fork={@here} level={1} on.pick={go_to(@taken + value)}/>
   </section>

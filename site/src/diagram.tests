@@ -6,7 +6,7 @@ test "a last shot branches as worked out by hand" {
   tab = open_tab("/")
   tab.click("Our ball")
   tab.click(css("#square--2-2"))
-  expect tab.texts(css(".root > *")) == ["Down 2 · 0:02 · our ball", "11.7%"]
+  expect tab.texts(css(".root > *")) == ["Down 2 · 0:02 · our ball", "11.7% to win"]
   expect tab.texts(css(".level-1 > li > .node > :not(.fill)")) == [
     "We take a quick two", "9.0%", "Costs us 2.7% of games",
     "We take a quick three", "11.7%", "Our best choice",
@@ -37,11 +37,11 @@ test "a branch can be followed, and retraced" {
   tab = open_tab("/")
   tab.click(css(".node .title", text: "Free throw is good"))
   expect tab.texts(css("nav button")) == ["Start", "We foul", "Clean foul", "Free throw is good"]
-  expect tab.texts(css(".root > *")) == ["Up 2 · 0:18 · they shoot one", "85.0%"]
+  expect tab.texts(css(".root > *")) == ["Up 2 · 0:18 · they shoot one", "85.0% to win"]
   tab.click(css("nav button", text: "We foul"))
   expect tab.texts(css(".level-1 > li > .node .odds")) == ["96.0%", "4.0%"]
   tab.click("Start")
-  expect tab.texts(css(".root > *")) == ["Up 3 · 0:20 · their ball", "87.8%"]
+  expect tab.texts(css(".root > *")) == ["Up 3 · 0:20 · their ball", "87.8% to win"]
 }
 
 test "a walk outlasts a change of rates as far as it can, but not a new situation" {
@@ -59,7 +59,7 @@ test "the tree begins with their foul, if that's their best move" {
   tab = open_tab("/")
   tab.click("Our ball")
   expect tab.texts(css(".level-1 > li > .best .title")) == ["They foul"]
-  expect tab.texts(css(".level-1 > li > .best b")) == tab.texts(css(".root b"))
+  expect tab.texts(css(".root b, .level-1 > li > .best b")) == ["96.8% to win", "96.8%"]
 }
 
 test "a game is played out to the buzzer by the best choices, and can be played again" {
@@ -73,7 +73,7 @@ test "a game is played out to the buzzer by the best choices, and can be played 
     expect tab.texts(css("nav button")) == ["Start", "We take a quick two"]
     wait(1s)
     expect tab.texts(css("nav button")) == ["Start", "We take a quick two", "Turnover"]
-    expect tab.texts(css(".root > *")) == ["We lose by 2", "0%"]
+    expect tab.texts(css(".root > *")) == ["We lose by 2", "0% to win"]
   }
 }
 

@@ -48,6 +48,9 @@ section:has(.zoom-wide) .numbers { display: none; }
 .legend .fouled { outline: 1px solid var(--border); background: linear-gradient(225deg, var(--foul) 40%, transparent 0); }
 .numbers { margin-left: auto; color: var(--muted-foreground); }
 
+/* A small screen has no room for numbers in the squares, so it spells out the selected one. */
+.readout { display: none; margin: 0.75rem 0 0; font-weight: 600; }
+
 .stretches { display: flex; flex-wrap: wrap; gap: 0.4rem; align-items: center; margin-top: 0.9rem; padding-top: 0.9rem; border-top: 1px solid var(--border); }
 .stretches h3 { margin: 0 0.4rem 0 0; font-size: 0.95rem; }
 .stretches button { border-color: transparent; background: color-mix(in oklab, var(--choice) 18%, var(--card)); font-weight: 400; }
@@ -55,6 +58,7 @@ section:has(.zoom-wide) .numbers { display: none; }
 
 @media (max-width: 46rem) {
   .square { font-size: 0; }
+  .readout { display: block; }
   .legend .numbers { display: none; }
   .line { grid-template-columns: 3.1rem; }
 }

@@ -34,6 +34,9 @@ pub view Grid() {
     </header>
     <Squares/>
     <Legend/>
+    <p class="readout">
+      {describe(Cell { situation: analysis.situation, advice: analysis.advice })}
+    </p>
     <Stretches/>
   </section>
 }

@@ -25,8 +25,3 @@ h3 { color: var(--muted-foreground); font-size: 0.72rem; letter-spacing: 0.14em;
   background: #b3261e;
   color: #fff;
 }
-
-/* Beside the findings, the form stays in view as they scroll. */
-@media (width > 68rem) {
-  aside { position: sticky; top: 1rem; max-height: calc(100dvh - 2rem); overflow-y: auto; }
-}

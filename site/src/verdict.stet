@@ -36,6 +36,10 @@ fn reason(advice: Advice, phase: Phase) -> Text {
     return "Their best move is to foul at once. If they let us play instead:"
   }
 
+  if advice.best.chance == 0 {
+    return "Nothing wins from here, so the choice makes no difference."
+  }
+
   other = advice.runner_up else return "There's no time left to foul."
   name = words.choice(other.choice, phase)
   if advice.is_toss_up() { return "It's a toss-up: “{name}” is as good, or nearly." }

@@ -1,12 +1,14 @@
-.trials { --background: var(--card); margin-top: 0.75rem; transition: opacity 0.15s; }
+.trials :global(tr:not(:hover)) { --row-background: var(--card); }
+.trials :global(thead th) { background: var(--card); }
+.trials { margin-top: 0.75rem; transition: opacity 0.15s; }
 .more { margin-top: 0.5rem; }
 .stale { opacity: 0.4; }
 
 .result {
   display: inline-grid;
-  grid-template-columns: 3.4rem 1fr auto;
+  grid-template-columns: 3.8rem 1fr auto;
   gap: 0.4rem;
-  width: 16rem;
+  width: 16.5rem;
   margin-left: -0.5rem;
   padding: 0.2rem 0.5rem;
   border-radius: 0.4rem;
@@ -18,4 +20,5 @@
 .result b { font-weight: 400; }
 .result:hover { box-shadow: 0 0 0 2px #ffb52e; }
 .changed { background: color-mix(in oklab, var(--choice) 24%, var(--card)); }
+.fouled { --choice: var(--foul); }
 .changed b { font-weight: 700; }

@@ -90,6 +90,7 @@ view Result(input: Input, trial: Trial?, situation: Situation) {
   if trial is some(tried) {
     <button
       class="plain result choice-{tried.advice.best.choice.name}"
+      class.fouled={tried.advice.expects_foul()}
       class.changed={tried.changes_call}
       disabled={not @is_current}
       on.click={analysis.enter(input, tried.value)}
@@ -109,5 +110,5 @@ fn summary(pairs: [Pair]) -> Text {
     return "The call holds through each of these changes. Pick one to apply it."
   }
 
-  "For {count} of the {pairs.size} numbers, a small change flips the call. Pick one to apply it."
+  "For {count} of the {pairs.size} numbers, a change below flips the call. Pick one to apply it."
 }

@@ -14,7 +14,7 @@ test "the trials for a last shot are those worked out by hand" {
   expect tab.texts(css("tbody tr:nth-child(2) td"))
     == ["Getting a shot now 5s", "At 4s Quick three 14.4%", "At 6s Quick three 9.9%"]
   expect tab.is_visible(
-    "For 1 of the 19 numbers, a small change flips the call. Pick one to apply it."
+    "For 1 of the 19 numbers, a change below flips the call. Pick one to apply it."
   )
   expect tab.count(css("tbody tr")) == 5
   tab.click("Show all 19")
