@@ -27,6 +27,7 @@ pub fn advise(solution: Solution, situation: Situation) -> Advice {
 
   // The chance that we announce never counts on them passing up a foul that would help them.
   claim result.chance() == true_chance(setup, opening(situation))
+  claim never panics
 
   position = situation.position()
   options = solution.options(position)

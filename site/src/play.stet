@@ -38,6 +38,15 @@ pub fn outcomes(setup: Setup, from: Position, choice: Choice) -> List<Outcome> {
       == if from.ball == :us { outcome.event.points } else { -outcome.event.points }
   }
 
+  // A team can't foul its way to the buzzer, or run down the clock and leave itself no shot.
+  claim if choice == :foul {
+    every outcome in result { outcome.next.seconds > 0 }
+  }
+
+  claim if choice == :run_clock {
+    every outcome in result { outcome.next.seconds >= setup.timing.shot }
+  }
+
   match choice {
     :defend => defend(from)
     :foul => foul(setup, from)

@@ -1,7 +1,7 @@
 // Reasons backward from the buzzer, so that each position is worked out from later ones.
 import ./model { Chance, best_of, certain, true_chance, true_chance_after, weighted_sum }
 import ./play { outcomes, sure }
-import ./position { Choice, Margin, Phase, Position, Seconds, safe_lead }
+import ./position { Choice, Margin, Phase, Position, Seconds, max_seconds, safe_lead }
 import ./setup { Setup, Side }
 
 const widest_margin = safe_lead + 2
@@ -27,6 +27,8 @@ spec fn is_right(setup: Setup, chances: [Chance]) -> Bool {
 
 pub fn solve(setup: Setup, seconds: Seconds) -> Solution {
   claim result.setup == setup and result.seconds == seconds
+  claim never panics
+  claim terminates
 
   var chances = List<Chance>()
   for next in 0..slots_for(seconds) {
@@ -105,6 +107,7 @@ fn weigh(setup: Setup, later: [Chance], position: Position, choice: Choice) -> C
   var total = 0
   for done, branch in branches {
     invariant total == weighted_sum(setup, position, branches[..done])
+    invariant 0 <= total <= branches[..done].sum(it => it.odds) * certain
 
     total += branch.odds * later[slot(branch.next)]
   }
@@ -129,7 +132,7 @@ fn slot(position: Position) -> Int {
 fn slots_for(seconds: Seconds) -> Int { (seconds + 1) * Phase.all.size * positions_in_a_stage }
 
 fn position_in(place: Int) -> Position {
-  require 0 <= place < slots_for(60)
+  require 0 <= place < slots_for(max_seconds)
   claim slot(result) == place
 
   stage = place / positions_in_a_stage
