@@ -32,6 +32,7 @@ pub fn solve(setup: Setup, seconds: Seconds) -> Solution {
 
   var chances = List<Chance>()
   for next in 0..slots_for(seconds) {
+    // Each chance is worked out from those before it in the list, which are already right.
     invariant chances.size == next and is_right(setup, chances)
 
     chances.push(work_out(setup, chances, position_in(next)))

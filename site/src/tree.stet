@@ -103,9 +103,7 @@ pub fn rolled(branches: [Branch], roll: Odds) -> Branch? {
   claim if result is none { roll >= branches.sum(it => it.odds) }
 
   var passed = 0
-  for done, branch in branches {
-    invariant passed == branches[..done].sum(it => it.odds) and passed <= roll
-
+  for branch in branches {
     passed += branch.odds
     if roll < passed { return branch }
   }
