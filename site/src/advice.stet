@@ -25,6 +25,12 @@ pub fn advise(solution: Solution, situation: Situation) -> Advice {
   claim result.options.has(result.best) and result.best.chance == true_chance(setup, here)
   claim every it in result.options { it.chance <= result.best.chance }
 
+  claim if result.runner_up is some(second) {
+    every it in result.options {
+      it.choice == result.best.choice or it.chance <= second.chance
+    }
+  }
+
   // The chance that we announce never counts on them passing up a foul that would help them.
   claim result.chance() == true_chance(setup, opening(situation))
   claim never panics

@@ -104,3 +104,9 @@ test "random use never breaks the page" {
   set_time_limit(300s)
   open_tab("/").run_random_steps(60)
 }
+
+test "with three choices, the call is compared with the second best" {
+  tab = open_tab("/?game=-3_20_ours")
+  expect tab.texts(css(".verdict li b")) == ["2.1%", "9.2%", "12.2%"]
+  expect tab.is_visible("It beats “Quick two” by 2.9 percentage points.")
+}

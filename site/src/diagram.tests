@@ -12,6 +12,8 @@ test "a last shot branches as worked out by hand" {
     "We take a quick three", "11.7%", "Our best choice",
   ]
   expect tab.texts(css(".level-2 .odds")) == ["18.0%", "72.0%", "10.0%", "11.7%", "78.3%", "10.0%"]
+  expect tab.attribute(css(".best + ul > li:first-child"), "style") == "--weight: 0.117;"
+  expect tab.attribute(css(".best + ul > li:first-child .fill"), "style") == "width: 100%;"
   expect tab.texts(css(".level-2 b")) == ["50.0%", "0%", "0%", "100%", "0%", "0%"]
   expect tab.texts(css(".level-2 small"))[..4]
     == ["Overtime", "We lose by 2", "We lose by 2", "We win by 1"]
@@ -86,4 +88,16 @@ test "a game that's playing stops for Pause, a step back or a new situation" {
   trail = tab.texts(css("nav button"))
   wait(3s)
   expect tab.texts(css("nav button")) == trail and tab.is_visible("Play it out")
+}
+
+test "a last free throw branches as worked out by hand" {
+  tab = open_tab("/?game=1_1_line")
+
+  // A miss uses up the last second. A make (76%) leaves them a heave, and 90% × 6% of those win.
+  expect tab.texts(css(".level-1 > li > .node > :not(.fill)")) == [
+    "We try to make it", "95.9%", "Costs us 4.1% of games",
+    "We miss on purpose", "100%", "Our best choice",
+  ]
+  expect tab.texts(css(".level-2 > li > .node small"))
+    == ["Up 2 · 0:01 · their ball", "We win by 1", "We win by 1"]
 }

@@ -17,6 +17,7 @@ test "the squares show the chances worked out by hand" {
   expect tab.count(css("#square-1-20.fouled")) == 1 and tab.count(css("#square--1-2.fouled")) == 0
   expect tab.attribute(css("#square-1-20"), "aria-label")
     == "Up 1, 0:20: Expect a foul. We win 82.8%."
+  expect tab.texts(css("#square-1-20")) == ["83"]
 }
 
 test "the axes and the legend name what's drawn" {

@@ -1,4 +1,4 @@
-import test_tabs { css, open_tab }
+import test_tabs { css, open_blank_tab, open_tab }
 
 with test_tabs
 
@@ -61,4 +61,15 @@ test "a reset can be undone" {
   expect tab.value("Our twos") == "50"
   tab.click("Undo")
   expect tab.value("Our twos") == "61"
+}
+
+test "a field that's half typed gives way when a finger moves its slider" {
+  set_time_limit(120s)
+  tab = open_blank_tab()
+  tab.add_touch_screen()
+  tab.visit("/")
+  tab.type("Their threes", "x")
+  tab.tap("Their threes, slider")
+  expect tab.value("Their threes") == tab.value("Their threes, slider")
+  expect tab.count(css(".field small")) == 0
 }
