@@ -87,6 +87,7 @@ test "nothing spills off the side of a phone, a tablet or a laptop" {
     expect not tab.overflows_horizontally(css("html"))
     expect not tab.overflows_horizontally(css(".level-1"))
     expect not tab.overflows_horizontally(css(".scoreboard"))
+    expect tab.bounding_box(css("table")).width <= tab.bounding_box(css(".trials")).width
   }
 }
 

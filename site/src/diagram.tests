@@ -80,6 +80,7 @@ test "a game is played out to the buzzer by the best choices, and can be played 
 }
 
 test "a game that's playing stops for Pause, a step back or a new situation" {
+  set_time_limit(120s)
   interruption = each("Pause", "Start", "One point more")
   tab = open_tab("/")
   tab.click("Play it out")

@@ -17,9 +17,9 @@ h3 { color: var(--muted-foreground); font-size: 0.72rem; letter-spacing: 0.14em;
 
 .field small {
   position: absolute;
-  inset: 100% 0 auto;
+  inset: auto 0 100%;
   z-index: 1;
-  margin-top: 0.2rem;
+  margin-bottom: 0.2rem;
   padding: 0.3rem 0.5rem;
   border-radius: 0.4rem;
   background: #b3261e;

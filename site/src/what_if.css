@@ -6,9 +6,11 @@
 
 .result {
   display: inline-grid;
-  grid-template-columns: 3.8rem 1fr auto;
-  gap: 0.4rem;
-  width: 16.5rem;
+  grid-template-columns: 1fr auto;
+  gap: 0 0.75rem;
+  width: 100%;
+  min-width: 9.5rem;
+  max-width: 14rem;
   margin-left: -0.5rem;
   padding: 0.2rem 0.5rem;
   border-radius: 0.4rem;
@@ -17,6 +19,7 @@
   white-space: nowrap;
 }
 
+.result .muted { grid-column: 1 / -1; font-size: 0.75rem; }
 .result b { font-weight: 400; }
 .result:hover { box-shadow: 0 0 0 2px #ffb52e; }
 .changed { background: color-mix(in oklab, var(--choice) 24%, var(--card)); }
