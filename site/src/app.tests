@@ -111,3 +111,42 @@ test "with three choices, the call is compared with the second best" {
   expect tab.texts(css(".verdict li b")) == ["2.1%", "9.2%", "12.2%"]
   expect tab.is_visible("It beats “Quick two” by 2.9 percentage points.")
 }
+
+test "a leader with the ball is told to run down the clock, even if a shot is as safe" {
+  tab = open_tab("/?game=1_2_ours")
+  expect tab.texts(css(".verdict h2")) == ["Run down the clock"]
+  expect tab.is_visible("The call · we win 100%")
+  expect tab.texts(css(".verdict li > span:first-child"))
+    == ["Run down the clock", "Quick two", "Quick three"]
+  expect tab.texts(css(".verdict li b")) == ["100%", "100%", "100%"]
+}
+
+test "a leader expects a foul, and wins for certain if none comes" {
+  tab = open_tab("/?game=1_6_ours")
+  expect tab.texts(css(".verdict h2")) == ["Expect a foul"]
+  expect tab.is_visible("The call · we win 90.9%")
+  expect tab.texts(css(".verdict li b")) == ["100%", "97.9%", "99.1%"]
+}
+
+test "a team that's behind has to foul a leader who can hold the ball" {
+  tab = open_tab("/?game=-3_8_theirs")
+  expect tab.texts(css(".verdict h2")) == ["Foul"]
+  expect tab.texts(css(".verdict li b")) == ["0%", "0.1%"]
+}
+
+test "defending has a chance only if the shot clock makes the leader shoot" {
+  tab = open_tab("/?game=-1_24_theirs")
+  expect tab.texts(css(".verdict li b")) == ["0%", "18.0%"]
+  tab.type("Clock", "25")
+  expect tab.texts(css(".verdict li b")) == ["9.1%", "18.1%"]
+  tab.type("Clock", "28")
+  expect tab.texts(css(".verdict li b")) == ["13.0%", "18.5%"]
+  tab.type("Shot clock", "30")
+  expect tab.texts(css(".verdict li b")) == ["0%", "18.7%"]
+}
+
+test "a team that's tied can't hold the ball to the buzzer" {
+  tab = open_tab("/?game=0_4_ours")
+  expect tab.texts(css(".verdict li > span:first-child")) == ["Quick two", "Quick three"]
+  expect tab.texts(css(".verdict li b")) == ["68.0%", "61.7%"]
+}

@@ -102,3 +102,19 @@ test "a last free throw branches as worked out by hand" {
   expect tab.texts(css(".level-2 > li > .node small"))
     == ["Up 2 · 0:01 · their ball", "We win by 1", "We win by 1"]
 }
+
+test "when we hold the ball with a lead, the next box is the final score" {
+  tab = open_tab("/?game=1_2_ours")
+  tab.click(css(".node .title", text: "We run down the clock"))
+  expect tab.texts(css(".root > *")) == ["We win by 1", "100% to win"]
+  expect tab.count(css(".node")) == 0
+}
+
+test "when they hold the ball with a lead, we get no second chance to foul" {
+  tab = open_tab("/?game=-3_8_theirs")
+  tab.click(css(".level-1 > li > .node .title", text: "We defend"))
+  tab.click(css(".level-1 > li > .node .title", text: "They run down the clock"))
+  expect tab.texts(css("nav button")) == ["Start", "We defend", "They run down the clock"]
+  expect tab.texts(css(".root > *")) == ["We lose by 3", "0% to win"]
+  expect tab.count(css(".node")) == 0
+}

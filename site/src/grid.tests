@@ -74,3 +74,11 @@ test "the grid widens to show the situation, and a click doesn't narrow it again
   tab.type("Margin", "-7")
   expect tab.texts(css(".stretches h3")) == ["Down 7"]
 }
+
+test "no square has the color of a shot while a leader can hold the ball" {
+  tab = open_tab("/?game=1_6_ours")
+  for second in 1..=24 {
+    square = "#square-1-{second}"
+    expect tab.count(css("{square}.choice-run_clock, {square}.choice-any")) == 1
+  }
+}
