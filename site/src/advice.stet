@@ -31,6 +31,17 @@ pub fn advise(solution: Solution, situation: Situation) -> Advice {
     }
   }
 
+  // While the leader can outlast the game clock, we're never told to risk our lead on a shot, or
+  // given any hope of getting the ball back without a foul.
+  spec can_outlast = situation.seconds <= setup.timing.shot_clock
+  claim if can_outlast and situation.turn == :ours and situation.margin > 0 {
+    result.best == Option { choice: :run_clock, chance: certain }
+  }
+
+  claim if can_outlast and situation.turn == :theirs and situation.margin < 0 {
+    every it in result.options { it.choice == :foul or it.chance == 0 }
+  }
+
   // The chance that we announce never counts on them passing up a foul that would help them.
   claim result.chance() == true_chance(setup, opening(situation))
   claim never panics

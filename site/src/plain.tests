@@ -11,16 +11,21 @@ pub fn Plain.possession(edit self, left: Int, lead: Int, is_us: Bool) -> F64 {
   if left <= 0 { return @buzzer(lead, is_us) }
   if @known.get((left, lead, is_us)) is some(chance) { return chance }
 
-  var if_defended = @best_shot(left, lead, is_us)
-  if left > @setup.timing.shot {
-    late = max(left - @setup.timing.shot_clock, 0) + @setup.timing.shot
-    last_shot = @best_shot(late, lead, is_us)
-    if_defended = max(if_defended, @unless_fouled(last_shot, late, lead, is_us))
-  }
-
+  if_defended = @defended(left, lead, is_us)
   chance = @unless_fouled(if_defended, left, lead, is_us)
   @known[(left, lead, is_us)] = chance
   chance
+}
+
+pub fn Plain.defended(edit self, left: Int, lead: Int, is_us: Bool) -> F64 {
+  // A leader dribbles out the game, unless the shot clock ends first.
+  if lead > 0 and left <= @setup.timing.shot_clock { return 1.0 }
+
+  quick_shot = @best_shot(left, lead, is_us)
+  if left <= @setup.timing.shot { return quick_shot }
+  late = max(left - @setup.timing.shot_clock, 0) + @setup.timing.shot
+  last_shot = @best_shot(late, lead, is_us)
+  max(quick_shot, @unless_fouled(last_shot, late, lead, is_us))
 }
 
 fn Plain.unless_fouled(edit self, if_defended: F64, left: Int, lead: Int, is_us: Bool) -> F64 {

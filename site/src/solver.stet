@@ -77,6 +77,17 @@ pub fn Solution.best(self, position: Position) -> Option? {
     }
   }
 
+  // A team that's ahead with the ball, isn't fouled, and can outlast the game clock wins for
+  // certain, by running it down.
+  spec can_outlast = position.phase == :offense and position.seconds <= @setup.timing.shot_clock
+  claim if can_outlast and result is some(best) {
+    if position.ball == :us {
+      position.margin <= 0 or best == Option { choice: :run_clock, chance: certain }
+    } else {
+      position.margin >= 0 or best == Option { choice: :run_clock, chance: 0 }
+    }
+  }
+
   chance = @chance(position)
   @options(position).first_where(it => it.chance == chance)
 }

@@ -13,9 +13,11 @@ fn expect_agreement(setup: Setup, seconds: Seconds, widest: Int) {
     for margin in -widest..=widest {
       ours = Position { seconds: left, margin, ball: :us, phase: :defense }
       theirs = Position { ..ours, ball: :them }
+      defended = Position { ..ours, phase: :offense }
       at_line = Position { ..ours, phase: :one_free_throw }
       expect is_close(solution.chance(ours), plain.possession(left, margin, true))
       expect is_close(solution.chance(theirs), 1.0 - plain.possession(left, -margin, false))
+      expect is_close(solution.chance(defended), plain.defended(left, margin, true))
       expect is_close(solution.chance(at_line), plain.line(1, left, margin, true))
     }
   }
