@@ -46,6 +46,15 @@ pub fn advise(solution: Solution, situation: Situation) -> Advice {
   claim result.chance() == true_chance(setup, opening(situation))
   claim never panics
 
+  // Defending leads straight to their choice, where holding the ball leaves us nothing.
+  prove if can_outlast and situation.turn == :theirs and situation.margin < 0 {
+    defended = Position { ..here, phase: :offense }
+    true_chance_after(setup, defended, :run_clock) == 0
+      and solution.best(defended) == Option { choice: :run_clock, chance: 0 }
+      and true_chance(setup, defended) == 0
+      and true_chance_after(setup, here, :defend) == 0
+  }
+
   position = situation.position()
   options = solution.options(position)
   best = solution.best(position) else panic("a situation is never over")

@@ -6,7 +6,7 @@ test "the page opens on the famous question" {
   tab = open_tab("/")
   expect tab.texts(css(".reading")) == ["Up 3", "0:20"]
   expect tab.texts(css(".verdict h2")) == ["Defend"]
-  expect tab.texts(css(".verdict li b")) == ["87.8%", "86.6%"]
+  expect tab.texts(css(".verdict li b")) == ["87.9%", "86.6%"]
   expect tab.is_visible("It beats “Foul” by 1.2 percentage points.")
 }
 
@@ -30,14 +30,14 @@ test "with one shot left, the chances are those worked out by hand" {
 test "if their best move is to foul first, the chance that's announced allows for it" {
   tab = open_tab("/")
   tab.type("Margin", "-1")
-  expect tab.texts(css(".verdict li b")) == ["6.0%", "17.2%"]
+  expect tab.texts(css(".verdict li b")) == ["0%", "17.2%"]
 
   // The teams are alike, so this is the same game from the other bench.
   tab.type("Margin", "1")
   tab.click("Our ball")
   expect tab.texts(css(".verdict h2")) == ["Expect a foul"]
   expect tab.is_visible("The call · we win 82.8%")
-  expect tab.texts(css(".verdict .best b")) == ["94.0%"]
+  expect tab.texts(css(".verdict .best b")) == ["100%"]
 }
 
 test "the page says when there's nothing to choose between" {
@@ -95,7 +95,7 @@ test "on a phone, a square is spelled out, and a pick in the tree stays in view"
   set_time_limit(120s)
   tab = open_tab("/")
   tab.resize(390, 700)
-  expect tab.texts(css(".readout")) == ["Up 3, 0:20: Defend. We win 87.8%."]
+  expect tab.texts(css(".readout")) == ["Up 3, 0:20: Defend. We win 87.9%."]
   tab.click(css(".node .title", text: "Late foul, on a three"))
   wait(1s)
   expect 0.0 <= tab.bounding_box(css(".root")).y < 700.0
@@ -108,8 +108,8 @@ test "random use never breaks the page" {
 
 test "with three choices, the call is compared with the second best" {
   tab = open_tab("/?game=-3_20_ours")
-  expect tab.texts(css(".verdict li b")) == ["2.1%", "9.2%", "12.2%"]
-  expect tab.is_visible("It beats “Quick two” by 2.9 percentage points.")
+  expect tab.texts(css(".verdict li b")) == ["2.1%", "9.2%", "12.1%"]
+  expect tab.is_visible("It beats “Quick two” by 3.0 percentage points.")
 }
 
 test "a leader with the ball is told to run down the clock, even if a shot is as safe" {

@@ -21,7 +21,7 @@ test "a last shot branches as worked out by hand" {
 
 test "their best reply is the one that leaves us least, and it's the one that's opened" {
   tab = open_tab("/")
-  expect tab.texts(css(".level-2 > li > .node:not(.luck) b")) == ["97.9%", "90.8%", "87.8%"]
+  expect tab.texts(css(".level-2 > li > .node:not(.luck) b")) == ["97.9%", "90.8%", "87.9%"]
   expect tab.texts(css(".best .title")) == ["We defend", "They take a quick three"]
   expect tab.texts(css(".level-3 .title"))[..4]
     == ["The three is good", "Miss, their rebound", "Miss, our rebound", "Turnover"]
@@ -43,7 +43,7 @@ test "a branch can be followed, and retraced" {
   tab.click(css("nav button", text: "We foul"))
   expect tab.texts(css(".level-1 > li > .node .odds")) == ["96.0%", "4.0%"]
   tab.click("Start")
-  expect tab.texts(css(".root > *")) == ["Up 3 · 0:20 · their ball", "87.8% to win"]
+  expect tab.texts(css(".root > *")) == ["Up 3 · 0:20 · their ball", "87.9% to win"]
 }
 
 test "a walk outlasts a change of rates as far as it can, but not a new situation" {
@@ -61,7 +61,7 @@ test "the tree begins with their foul, if that's their best move" {
   tab = open_tab("/")
   tab.click("Our ball")
   expect tab.texts(css(".level-1 > li > .best .title")) == ["They foul"]
-  expect tab.texts(css(".root b, .level-1 > li > .best b")) == ["96.8% to win", "96.8%"]
+  expect tab.texts(css(".root b, .level-1 > li > .best b")) == ["96.9% to win", "96.9%"]
 }
 
 test "a game is played out to the buzzer by the best choices, and can be played again" {

@@ -38,13 +38,22 @@ pub fn outcomes(setup: Setup, from: Position, choice: Choice) -> List<Outcome> {
       == if from.ball == :us { outcome.event.points } else { -outcome.event.points }
   }
 
-  // A team can't foul its way to the buzzer, or run down the clock and leave itself no shot.
+  // A team can't foul its way to the buzzer.
   claim if choice == :foul {
     every outcome in result { outcome.next.seconds > 0 }
   }
 
+  // A leader that can outlast the game clock holds the ball to the buzzer. Any other team that runs
+  // down the clock leaves itself time for a shot.
+  spec lead = if from.ball == :us { from.margin } else { -from.margin }
   claim if choice == :run_clock {
-    every outcome in result { outcome.next.seconds >= setup.timing.shot }
+    every outcome in result {
+      if lead > 0 and from.seconds <= setup.timing.shot_clock {
+        outcome.next.seconds == 0 and outcome.next.margin == from.margin
+      } else {
+        outcome.next.seconds >= setup.timing.shot and outcome.next.ball == from.ball
+      }
+    }
   }
 
   match choice {
@@ -74,9 +83,11 @@ fn foul(setup: Setup, from: Position) -> List<Outcome> {
   ]
 }
 
-// The offense leaves itself just enough time for a shot, on whichever clock ends first.
+// Unless it can hold the ball to the buzzer, the offense leaves itself just enough time for a shot,
+// on whichever clock ends first.
 fn run_clock(setup: Setup, from: Position) -> List<Outcome> {
-  taken = min(from.seconds, setup.timing.shot_clock) - setup.timing.shot
+  saved = if from.can_hold_ball(setup.timing) { 0 } else { setup.timing.shot }
+  taken = min(from.seconds, setup.timing.shot_clock) - saved
   [outcome(from, :clock_run_down, sure, taken, :late_defense)]
 }
 

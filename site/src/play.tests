@@ -91,3 +91,25 @@ test "a choice is offered only if there's time for it" {
   expect at(5, 0, :us, :offense).choices(game.timing) == [:shoot_two, :shoot_three]
   expect at(31, 0, :us, :must_shoot).choices(game.timing) == [:shoot_two, :shoot_three]
 }
+
+test "a leader holds the ball to the buzzer, unless the shot clock ends first" {
+  (ball, margin) = each((Side.us, 1), (Side.them, -1))
+  for seconds in 1..=24 {
+    from = at(seconds, margin, ball, :offense)
+    expect from.choices(game.timing) == [:run_clock, :shoot_two, :shoot_three]
+    expect results(from, :run_clock)
+      == [(:clock_run_down, 1_000_000, at(0, margin, ball, :late_defense))]
+  }
+
+  // With a second more, it has used up its shot clock by 0:06, and can still be fouled.
+  late = at(6, margin, ball, :late_defense)
+  expect results(at(25, margin, ball, :offense), :run_clock)[0].2 == late
+  expect late.choices(game.timing) == [:defend, :foul]
+  expect results(late, :defend)[0].2.choices(game.timing) == [:shoot_two, :shoot_three]
+}
+
+test "a team that's tied or behind can't hold the ball" {
+  (ball, margin) = each((Side.us, 0), (Side.them, 0), (Side.us, -1), (Side.them, 1))
+  expect at(5, margin, ball, :offense).choices(game.timing) == [:shoot_two, :shoot_three]
+  expect results(at(6, margin, ball, :offense), :run_clock)[0].2.seconds == 5
+}

@@ -41,15 +41,23 @@ pub fn Position.chooser(self) -> Side {
 // Counts down as the game goes on, even while the clock stands still.
 pub fn Position.stage(self) -> Int { @seconds * 7 + Int(@phase) }
 
+// The team with the ball is ahead, and the shot clock won't make it shoot. The shot clock is only
+// full at `offense`, so a team that has already run it down still has to.
+pub fn Position.can_hold_ball(self, timing: Timing) -> Bool {
+  is_ahead = if @ball == :us { @margin > 0 } else { @margin < 0 }
+  is_ahead and @phase == :offense and @seconds <= timing.shot_clock
+}
+
 // Where two choices are equally good, the earlier one is recommended.
 pub fn Position.choices(self, timing: Timing) -> List<Choice> {
   claim result.is_empty() == @is_over()
 
   if @is_over() { return [] }
+  can_hold = @can_hold_ball(timing)
   match @phase {
     :defense | :late_defense if @seconds > timing.time_to_foul() => [:defend, :foul]
     :defense | :late_defense => [:defend]
-    :offense if @seconds > timing.shot => [:run_clock, :shoot_two, :shoot_three]
+    :offense if @seconds > timing.shot or can_hold => [:run_clock, :shoot_two, :shoot_three]
     :offense | :must_shoot => [:shoot_two, :shoot_three]
     :one_free_throw => [:try_to_make, :miss_on_purpose]
     :two_free_throws | :three_free_throws => [:try_to_make]

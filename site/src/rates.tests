@@ -25,7 +25,7 @@ test "text that isn't a number in range is explained, and changes nothing" {
     tab = open_tab("/")
     tab.type("Their threes", text)
     expect tab.texts(css(".field small")) == ["Enter a whole number from 0 to 100."]
-    expect tab.texts(css(".verdict li b")) == ["87.8%", "86.6%"]
+    expect tab.texts(css(".verdict li b")) == ["87.9%", "86.6%"]
     tab.focus("Our threes")
     expect tab.value("Their threes") == "33" and tab.count(css(".field small")) == 0
   }
