@@ -150,3 +150,10 @@ test "a team that's tied can't hold the ball to the buzzer" {
   expect tab.texts(css(".verdict li > span:first-child")) == ["Quick two", "Quick three"]
   expect tab.texts(css(".verdict li b")) == ["68.0%", "61.7%"]
 }
+
+test "the foot of the page says when a team can hold the ball" {
+  rule = "If the offense is ahead, and the game clock is no more than the shot clock, running down "
+    + "the clock means holding the ball to the buzzer. There's no shot, no turnover and no second "
+    + "chance to foul, so that team wins."
+  expect open_tab("/").texts(css("footer dd")).has(rule)
+}

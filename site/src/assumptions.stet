@@ -13,6 +13,11 @@ pub view Assumptions() {
         "The defense fouls at once, or defends. The offense then shoots quickly, or runs down the "
         "clock to its last shot, when the defense gets one more chance to foul."
       </Point>
+      <Point title="Holding the ball">
+        "If the offense is ahead, and the game clock is no more than the shot clock, running down "
+        "the clock means holding the ball to the buzzer. There's no shot, no turnover and no second "
+        "chance to foul, so that team wins."
+      </Point>
       <Point title="Shots">
         "A shot with only part of the time that it needs keeps that part of its percentage. "
         "Each possession, and each offensive rebound, starts with a full shot clock."
