@@ -51,6 +51,15 @@ pub fn Position.can_hold_ball(self, timing: Timing) -> Bool {
 // Where two choices are equally good, the earlier one is recommended.
 pub fn Position.choices(self, timing: Timing) -> List<Choice> {
   claim result.is_empty() == @is_over()
+  claim every choice: Choice { result.has(choice) == is_allowed(self, timing, choice) }
+
+  // No choice is listed twice, and they're always in the order of the type Choice.
+  claim every later in 0..result.size {
+    every earlier in 0..later { Int(result[earlier]) < Int(result[later]) }
+  }
+
+  // Only the team without the ball defends or fouls, and only the team with it does anything else.
+  claim every choice in result { (@chooser() != @ball) == (choice is :defend | :foul) }
 
   if @is_over() { return [] }
   can_hold = @can_hold_ball(timing)
@@ -61,5 +70,21 @@ pub fn Position.choices(self, timing: Timing) -> List<Choice> {
     :offense | :must_shoot => [:shoot_two, :shoot_three]
     :one_free_throw => [:try_to_make, :miss_on_purpose]
     :two_free_throws | :three_free_throws => [:try_to_make]
+  }
+}
+
+// When each choice is on offer, as README.md has it. This calls none of the code that it checks.
+spec fn is_allowed(position: Position, timing: Timing, choice: Choice) -> Bool {
+  (seconds, phase) = (position.seconds, position.phase)
+  lead = if position.ball == :us { position.margin } else { -position.margin }
+  if seconds == 0 or lead >= 25 or lead <= -25 { return false }
+  match choice {
+    :defend => phase is :defense | :late_defense
+    :foul => phase is :defense | :late_defense and (seconds > timing.foul or seconds > timing.shot)
+    :run_clock =>
+      phase == :offense and (seconds > timing.shot or (lead > 0 and seconds <= timing.shot_clock))
+    :shoot_two | :shoot_three => phase is :offense | :must_shoot
+    :try_to_make => phase is :one_free_throw | :two_free_throws | :three_free_throws
+    :miss_on_purpose => phase == :one_free_throw
   }
 }
