@@ -1,0 +1,135 @@
+// The rules of play as README.md gives them, with proofs that play.stet keeps them. The solver and
+// its definition both take their outcomes from play.stet, so their agreeing says nothing of these.
+// Nothing here is ever run, and the rules are written without any of play.stet's helpers.
+import ./play { Event, outcomes }
+import ./position { Choice, Phase, Position }
+import ./setup { Setup, Side }
+
+// Each choice leads only to its own kinds of event, and to none of them twice.
+pub proof fn events_fit_the_choice(setup: Setup, from: Position, choice: Choice) {
+  require from.choices(setup.timing).has(choice)
+
+  spec all = outcomes(setup, from, choice)
+  claim every outcome in all { can_follow(choice, outcome.event) }
+  claim every later in 0..all.size {
+    every earlier in 0..later { all[earlier].event != all[later].event }
+  }
+}
+
+// Until the buzzer, the event decides who has the ball next, and what they're about to do with it.
+pub proof fn ball_goes_to_the_right_team(setup: Setup, from: Position, choice: Choice) {
+  require from.choices(setup.timing).has(choice)
+  claim every outcome in outcomes(setup, from, choice) {
+    outcome.next.seconds == 0
+      or restart(from, outcome.event) == some((outcome.next.ball, outcome.next.phase))
+  }
+
+  // The harm would be a team that scores and keeps the ball, with no free throw left to take.
+  claim every outcome in outcomes(setup, from, choice) {
+    if outcome.next.margin != from.margin and outcome.next.ball == from.ball {
+      from.phase is :two_free_throws | :three_free_throws
+    }
+  }
+}
+
+pub proof fn actions_take_their_time(setup: Setup, from: Position, choice: Choice) {
+  require from.choices(setup.timing).has(choice)
+  claim every outcome in outcomes(setup, from, choice) {
+    outcome.next.seconds == max(from.seconds - seconds_for(setup, from, outcome.event), 0)
+  }
+}
+
+pub proof fn odds_follow_from_the_rates(setup: Setup, from: Position, choice: Choice) {
+  require from.choices(setup.timing).has(choice)
+  claim every outcome in outcomes(setup, from, choice) {
+    outcome.odds == millionths(setup, from, choice, outcome.event)
+  }
+}
+
+spec fn can_follow(choice: Choice, event: Event) -> Bool {
+  is_miss = event is :missed | :offensive_rebound | :defensive_rebound
+  match choice {
+    :defend => event == :no_foul
+    :foul => event is :fouled | :fouled_on_three
+    :run_clock => event == :clock_run_down
+    :shoot_two => is_miss or event is :made_two | :turnover
+    :shoot_three => is_miss or event is :made_three | :turnover
+    :try_to_make | :miss_on_purpose => is_miss or event == :made_free_throw
+  }
+}
+
+// How play goes on after an event. It's none for a miss that nobody has time to rebound.
+spec fn restart(from: Position, event: Event) -> (Side, Phase)? {
+  offense = from.ball
+  defense: Side = if from.ball == :us { :them } else { :us }
+  match event {
+    :no_foul if from.phase == :defense => (offense, :offense)
+    :no_foul => (offense, :must_shoot)
+    :clock_run_down => (offense, :late_defense)
+    :fouled => (offense, :two_free_throws)
+    :fouled_on_three => (offense, :three_free_throws)
+    :made_free_throw | :missed if from.phase == :three_free_throws => (offense, :two_free_throws)
+    :made_free_throw | :missed if from.phase == :two_free_throws => (offense, :one_free_throw)
+    :missed => none
+    :offensive_rebound => (offense, :defense)
+    :made_two | :made_three | :made_free_throw | :defensive_rebound | :turnover =>
+      (defense, :defense)
+  }
+}
+
+spec fn seconds_for(setup: Setup, from: Position, event: Event) -> Int {
+  timing = setup.timing
+  match event {
+    :no_foul | :made_free_throw => 0
+    :fouled | :fouled_on_three => min(timing.foul, timing.shot)
+    :clock_run_down if from.seconds > timing.shot_clock => timing.shot_clock - timing.shot
+    :clock_run_down if lead(from) > 0 => from.seconds
+    :clock_run_down => from.seconds - timing.shot
+    :made_two | :made_three | :turnover => timing.shot
+    :missed | :offensive_rebound | :defensive_rebound => match from.phase {
+      :two_free_throws | :three_free_throws => 0
+      :one_free_throw => timing.rebound
+      else => timing.shot + timing.rebound
+    }
+  }
+}
+
+// Each event's odds are the product of three percentages.
+spec fn millionths(setup: Setup, from: Position, choice: Choice, event: Event) -> Int {
+  (offense, defense) = if from.ball == :us {
+    (setup.us, setup.them)
+  } else {
+    (setup.them, setup.us)
+  }
+
+  late = if lead(from) < 0 { defense.late_foul } else { 0 }
+  is_free_throw = choice is :try_to_make | :miss_on_purpose
+  shoots = if is_free_throw { 100 } else { 100 - offense.turnover }
+  rebounds = if is_free_throw { offense.free_throw_rebound } else { offense.rebound }
+  makes = match choice {
+    :shoot_two => in_the_time_left(offense.two, from.seconds, setup.timing.shot)
+    :shoot_three => in_the_time_left(offense.three, from.seconds, setup.timing.shot)
+    :try_to_make => offense.free_throw
+    else => 0
+  }
+
+  match event {
+    :no_foul | :clock_run_down => 100 * 100 * 100
+    :fouled => (100 - late) * 100 * 100
+    :fouled_on_three => late * 100 * 100
+    :turnover => offense.turnover * 100 * 100
+    :made_two | :made_three | :made_free_throw => shoots * makes * 100
+    :missed => shoots * (100 - makes) * 100
+    :offensive_rebound => shoots * (100 - makes) * rebounds
+    :defensive_rebound => shoots * (100 - makes) * (100 - rebounds)
+  }
+}
+
+spec fn in_the_time_left(rate: Int, left: Int, needed: Int) -> Int {
+  if left < needed and needed > 0 { rate * left / needed } else { rate }
+}
+
+// Of the team with the ball.
+spec fn lead(position: Position) -> Int {
+  if position.ball == :us { position.margin } else { -position.margin }
+}
