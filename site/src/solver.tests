@@ -1,10 +1,41 @@
-import ./plain { Plain }
+import ./plain { Plain, Weighed }
 import ./setup { Team, Timing }
 
 type ShortClock = Int where 1 <= it <= 6
+type LongClock = Int where 7 <= it <= 60
 
 // Rounding down at each step costs a few billionths in all.
 fn is_close(chance: Chance, expected: F64) -> Bool { (F64(chance) / 1e9 - expected).abs() < 1e-6 }
+
+// The plain model's chances are those of the team with the ball.
+fn plain_choices(edit plain: Plain, position: Position) -> List<Weighed> {
+  (left, is_us) = (position.seconds, position.ball == :us)
+  lead = if is_us { position.margin } else { -position.margin }
+  match position.phase {
+    :defense => plain.early_defenses(left, lead, is_us)
+    :offense => plain.offenses(left, lead, is_us)
+    :late_defense => plain.late_defenses(left, lead, is_us)
+    :must_shoot => plain.shots(left, lead, is_us)
+    :one_free_throw => plain.free_throws(1, left, lead, is_us)
+    :two_free_throws => plain.free_throws(2, left, lead, is_us)
+    :three_free_throws => plain.free_throws(3, left, lead, is_us)
+  }
+}
+
+// The tree can reach any phase for either team, and shows the worse choices there too.
+fn expect_same_choices(solution: Solution, edit plain: Plain, seconds: Seconds, margin: Margin) {
+  for ball in Side.all {
+    for phase in Phase.all {
+      position = Position { seconds, margin, ball, phase }
+      options = solution.options(position)
+      expected = plain_choices(edit plain, position)
+      expect options.map(it => it.choice) == expected.map(it => it.choice)
+      for i, it in expected {
+        expect is_close(options[i].chance, if ball == :us { it.chance } else { 1.0 - it.chance })
+      }
+    }
+  }
+}
 
 fn expect_agreement(setup: Setup, seconds: Seconds, widest: Int) {
   solution = solve(setup, seconds)
@@ -19,6 +50,7 @@ fn expect_agreement(setup: Setup, seconds: Seconds, widest: Int) {
       expect is_close(solution.chance(theirs), 1.0 - plain.possession(left, -margin, false))
       expect is_close(solution.chance(defended), plain.defended(left, margin, true))
       expect is_close(solution.chance(at_line), plain.line(1, left, margin, true))
+      expect_same_choices(solution, edit plain, left, margin)
     }
   }
 }
@@ -49,6 +81,17 @@ test "a whole minute agrees with the plain model, which has no safe lead" {
     60,
     12,
   )
+}
+
+// Short games never meet the shot clock or the safe lead.
+test "a long game agrees with the plain model at every margin, whatever the rates" (
+  setup: Setup,
+  seconds: LongClock,
+) {
+  set_time_limit(120s)
+  solution = solve(setup, seconds)
+  var plain = Plain(setup, safe_lead: 25)
+  for margin in -24..=24 { expect_same_choices(solution, edit plain, seconds, margin) }
 }
 
 test "up three with one shot left, the chances are those worked out by hand" {
