@@ -1,5 +1,5 @@
 // What the page tells a coach about a situation.
-import ./model { Chance, certain, true_chance, true_chance_after }
+import ./model { Chance, certain, defending_hands_over, true_chance, true_chance_after }
 import ./position { Position }
 import ./situation { Situation }
 import ./solver { Option, Solution }
@@ -14,7 +14,7 @@ pub data Advice {
   runner_up: Option?,
   // Our chance if they foul before we can choose. It's none unless that's their best move.
   fouled_first: Chance?,
-}
+} where (runner_up else best).chance <= best.chance
 
 pub fn advise(solution: Solution, situation: Situation) -> Advice {
   require situation.seconds <= solution.seconds
@@ -25,11 +25,34 @@ pub fn advise(solution: Solution, situation: Situation) -> Advice {
   claim result.options.has(result.best) and result.best.chance == true_chance(setup, here)
   claim every it in result.options { it.chance <= result.best.chance }
 
+  // An exact tie goes to the choice that's listed first.
+  claim every i, it in result.options {
+    it.chance < result.best.chance or result.options[..i + 1].has(result.best)
+  }
+
+  // The runner-up is the best of the other choices, and is missing only if there are no others.
+  claim (result.runner_up is none) == (result.options.size == 1)
+  claim if result.runner_up is some(second) {
+    result.options.has(second) and second.choice != result.best.choice
+  }
+
   claim if result.runner_up is some(second) {
     every it in result.options {
       it.choice == result.best.choice or it.chance <= second.chance
     }
   }
+
+  // It's a toss-up just when another choice is less than 0.05 percentage points behind.
+  claim result.is_toss_up() == any it in result.options {
+    it.choice != result.best.choice and (result.best.chance - it.chance) * 10_000 < 5 * certain
+  }
+
+  // We expect a foul just when the ball is ours, and a foul leaves us less than our best play.
+  spec their_move = Position { ..here, phase: :defense }
+  spec if_fouled = true_chance_after(setup, their_move, :foul)
+  spec can_foul = situation.turn == :ours and their_move.choices(setup.timing).has(:foul)
+  claim result.expects_foul() == (can_foul and if_fouled < result.best.chance)
+  claim result.chance() == if result.expects_foul() { if_fouled } else { result.best.chance }
 
   // While the leader can outlast the game clock, we're never told to risk our lead on a shot, or
   // given any hope of getting the ball back without a foul.
@@ -53,6 +76,20 @@ pub fn advise(solution: Solution, situation: Situation) -> Advice {
       and solution.best(defended) == Option { choice: :run_clock, chance: 0 }
       and true_chance(setup, defended) == 0
       and true_chance_after(setup, here, :defend) == 0
+  }
+
+  // Defending leaves us our best play, so if they can hold us to less, it's by a foul.
+  prove if situation.turn == :ours {
+    true_chance_after(setup, their_move, :defend) == true_chance(setup, here)
+  } by {
+    defending_hands_over(setup, their_move)
+  }
+
+  prove if situation.turn == :ours {
+    solution.best(their_move) is some(move)
+      and move.choice is :defend | :foul
+      and move.chance == true_chance(setup, their_move)
+      and move.chance <= true_chance(setup, here)
   }
 
   position = situation.position()
@@ -80,6 +117,9 @@ pub fn Advice.expects_foul(self) -> Bool { @fouled_first is not none }
 
 // How much the best choice gains over the next.
 pub fn Advice.edge(self) -> Chance {
+  claim result == @best.chance - (@runner_up else @best).chance
+  claim never panics
+
   if @runner_up is some(other) { @best.chance - other.chance } else { 0 }
 }
 

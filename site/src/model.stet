@@ -47,3 +47,28 @@ pub spec fn weighted_sum(setup: Setup, position: Position, branches: [Outcome]) 
   others = weighted_sum(setup, position, branches[..branches.size - 1])
   others + last.odds * true_chance(setup, last.next)
 }
+
+// Lemmas, for the proofs in other files.
+
+// Defending takes no time and no luck, so it's worth what the offense then makes of the ball.
+pub proof fn defending_hands_over(setup: Setup, position: Position) {
+  require position.phase == :defense and not position.is_over()
+
+  spec defended = Position { ..position, phase: :offense }
+  claim true_chance_after(setup, position, :defend) == true_chance(setup, defended)
+
+  prove outcomes(setup, position, :defend)
+    == [Outcome { event: :no_foul, odds: sure, next: defended }]
+}
+
+// Holding the ball leads straight to the buzzer, with the same score.
+pub proof fn holding_wins(setup: Setup, position: Position) {
+  require position.can_hold_ball(setup.timing) and not position.is_over()
+  claim true_chance_after(setup, position, :run_clock)
+    == if position.ball == :us { certain } else { 0 }
+
+  spec buzzer = Position { ..position, seconds: 0, phase: :late_defense }
+  prove outcomes(setup, position, :run_clock)
+    == [Outcome { event: :clock_run_down, odds: sure, next: buzzer }]
+  prove true_chance(setup, buzzer) == if position.ball == :us { certain } else { 0 }
+}

@@ -18,6 +18,11 @@ pub data Situation { margin: Lead = 3, seconds: TimeLeft = 20, turn: Turn = :the
 pub fn Situation.position(self) -> Position {
   claim result.chooser() == :us and not result.is_over()
   claim result.margin == @margin and result.seconds == @seconds
+  claim match @turn {
+    :theirs => result.ball == :them and result.phase == :defense
+    :ours => result.ball == :us and result.phase == :offense
+    :line => result.ball == :us and result.phase == :one_free_throw
+  }
 
   Position { seconds: @seconds, margin: @margin, ball: @turn.ball, phase: @turn.phase }
 }

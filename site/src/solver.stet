@@ -1,5 +1,7 @@
 // Reasons backward from the buzzer, so that each position is worked out from later ones.
-import ./model { Chance, best_of, certain, true_chance, true_chance_after, weighted_sum }
+import ./model {
+  Chance, best_of, certain, holding_wins, true_chance, true_chance_after, weighted_sum,
+}
 import ./play { outcomes, sure }
 import ./position { Choice, Margin, Phase, Position, Seconds, max_seconds, safe_lead }
 import ./setup { Setup, Side }
@@ -77,6 +79,14 @@ pub fn Solution.best(self, position: Position) -> Option? {
     }
   }
 
+  // An exact tie goes to the choice that's listed first.
+  claim if result is some(best) {
+    every i, choice in choices {
+      true_chance_after(@setup, position, choice) != best.chance
+        or choices[..i + 1].has(best.choice)
+    }
+  }
+
   // A team that's ahead with the ball, isn't fouled, and can outlast the game clock wins for
   // certain, by running it down.
   spec can_outlast = position.phase == :offense and position.seconds <= @setup.timing.shot_clock
@@ -86,6 +96,15 @@ pub fn Solution.best(self, position: Position) -> Option? {
     } else {
       position.margin >= 0 or best == Option { choice: :run_clock, chance: 0 }
     }
+  }
+
+  // Running down the clock is listed first, and nothing can beat a certain win.
+  prove if position.can_hold_ball(@setup.timing) and not position.is_over() {
+    choices[0] == :run_clock
+      and true_chance_after(@setup, position, :run_clock)
+        == if position.ball == :us { certain } else { 0 }
+  } by {
+    holding_wins(@setup, position)
   }
 
   chance = @chance(position)
