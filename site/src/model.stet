@@ -72,3 +72,15 @@ pub proof fn holding_wins(setup: Setup, position: Position) {
     == [Outcome { event: :clock_run_down, odds: sure, next: buzzer }]
   prove true_chance(setup, buzzer) == if position.ball == :us { certain } else { 0 }
 }
+
+// The prover knows more about `sum` than about a recursion, and an outcome with no odds adds
+// nothing.
+pub proof fn weighted_sum_is_a_sum(setup: Setup, position: Position, branches: [Outcome]) {
+  require every branch in branches { branch.next.stage() < position.stage() }
+  claim weighted_sum(setup, position, branches)
+    == branches.filter(it => it.odds > 0).sum(it => it.odds * true_chance(setup, it.next))
+
+  if branches.size > 0 {
+    weighted_sum_is_a_sum(setup, position, branches[..branches.size - 1])
+  }
+}
