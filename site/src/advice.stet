@@ -1,6 +1,6 @@
 // What the page tells a coach about a situation.
 import ./model { Chance, certain, defending_hands_over, true_chance, true_chance_after }
-import ./position { Position }
+import ./position { Choice, Position }
 import ./situation { Situation }
 import ./solver { Option, Solution }
 
@@ -124,3 +124,9 @@ pub fn Advice.edge(self) -> Chance {
 }
 
 pub fn Advice.is_toss_up(self) -> Bool { @runner_up is not none and @edge() < smallest_edge }
+
+// Whether this choice is part of a toss-up. One that isn't on offer counts as winning nothing.
+pub fn Advice.is_toss_up_with(self, choice: Choice) -> Bool {
+  chance = @options.first_where(it => it.choice == choice)?.chance else 0
+  @is_toss_up() and @best.chance - chance < smallest_edge
+}

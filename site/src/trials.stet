@@ -41,11 +41,11 @@ fn try_one(setup: Setup, situation: Situation, usual: Advice, input: Input, chan
   Trial { value, advice, changes_call: is_different(advice, usual) }
 }
 
-// A toss-up is no reason to change the call.
+// A toss-up is no reason to change the call, so long as the usual choice is part of it.
 fn is_different(advice: Advice, usual: Advice) -> Bool {
   if advice.expects_foul() or usual.expects_foul() {
     return advice.expects_foul() != usual.expects_foul()
   }
 
-  advice.best.choice != usual.best.choice and not advice.is_toss_up()
+  advice.best.choice != usual.best.choice and not advice.is_toss_up_with(usual.best.choice)
 }

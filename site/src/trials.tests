@@ -7,3 +7,24 @@ test "a trial that ends in a toss-up doesn't count as changing the call" {
   expect others.any(trial => trial.advice.is_toss_up())
   expect others.all(trial => trial.changes_call != trial.advice.is_toss_up())
 }
+
+test "a toss-up between two other choices does change the call" {
+  situation = Situation { margin: -1, seconds: 58, turn: :ours }
+  expect advise(solve(Setup {}, 58), situation).best.choice == :run_clock
+  pair = try_all(Setup {}, situation).first_where(it => it.input == :span(:shot_clock))
+  trial = pair?.lower else panic("the shot clock can be lower")
+
+  // With 18 seconds on the shot clock, both quick shots beat running it down by 1.8 points.
+  expect trial.value == 18 and trial.advice.is_toss_up()
+  expect trial.advice.options.map(it => it.chance / 1_000_000) == [415, 433, 432]
+  expect trial.changes_call
+}
+
+test "losing a choice that wins nothing doesn't change the call, if the rest win nothing too" {
+  situation = Situation { margin: -12, seconds: 6, turn: :ours }
+  expect advise(solve(Setup {}, 6), situation).best.choice == :run_clock
+  pair = try_all(Setup {}, situation).first_where(it => it.input == :span(:shot))
+  trial = pair?.higher else panic("a shot can take longer")
+  expect trial.advice.options.map(it => it.choice) == [:shoot_two, :shoot_three]
+  expect not trial.changes_call
+}

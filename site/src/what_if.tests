@@ -48,3 +48,10 @@ test "a number isn't tried past its limit" {
   wait(1s)
   expect tab.is_visible("The call holds through each of these changes. Pick one to apply it.")
 }
+
+test "a number is marked if it leaves the call behind, even where the two that pass it are level" {
+  tab = open_tab("/?game=-1_58_ours")
+  wait(1s)
+  expect tab.texts(css(".verdict h2")) == ["Run down the clock"]
+  expect tab.texts(css(".changed")).has("At 18s Quick two 43.3%")
+}
