@@ -27,6 +27,10 @@ pub const all_inputs: List<Input> = Side.all.flat_map(
   + Span.all.map(span => Input.span(span))
   + [Input.overtime]
 
+pub proof fn every_input_is_listed_once() {
+  claim every input: Input { all_inputs.count(it => it == input) == 1 }
+}
+
 pub fn Input.low(self) -> Int {
   if self is :span(span) { span.low } else { 0 }
 }

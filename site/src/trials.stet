@@ -1,6 +1,7 @@
 // Solves the game again with each number a little off, to see which ones the call depends on.
 import ./advice { Advice, advise }
 import ./input { Input, all_inputs }
+import ./model { certain, true_chance, true_chance_after }
 import ./setup { Setup }
 import ./situation { Situation }
 import ./solver { solve }
@@ -16,6 +17,15 @@ pub fn Pair.changes_call(self) -> Bool {
 
 // The numbers that can change the call come first, and then those that move our chance the most.
 pub fn try_all(setup: Setup, situation: Situation) -> List<Pair> {
+  claim is_permutation(result.map(pair => pair.input), all_inputs)
+  spec announced = advise(solve(setup, situation.seconds), situation)
+  claim every pair in result { is_right_pair(setup, situation, announced, pair) }
+
+  // The page shows only the top of the list, so the order is what keeps a flip from being hidden.
+  claim every later in 0..result.size {
+    every earlier in 0..later { may_come_before(result[earlier], result[later]) }
+  }
+
   usual = advise(solve(setup, situation.seconds), situation)
   var pairs = all_inputs.map(input => {
     lower = try_one(setup, situation, usual, input, -nudge(input))
@@ -24,7 +34,11 @@ pub fn try_all(setup: Setup, situation: Situation) -> List<Pair> {
     Pair { input, value: input.value_in(setup), lower, higher, swing }
   })
 
+  // The sort moves the rows, and so the inputs, without losing any.
+  spec unsorted = pairs
+  prove unsorted.map(pair => pair.input) == all_inputs
   pairs.sort_by(pair => (not pair.changes_call(), -pair.swing))
+  proof permutation_map(pairs, unsorted, pair => pair.input)
   pairs
 }
 
@@ -35,6 +49,9 @@ table nudge(input: Input) -> Int {
 }
 
 fn try_one(setup: Setup, situation: Situation, usual: Advice, input: Input, change: Int) -> Trial? {
+  spec target = (input.value_in(setup) + change).clamp(input.low(), input.high())
+  claim is_right_trial(setup, situation, usual, input, target, result)
+
   value = (input.value_in(setup) + change).clamp(input.low(), input.high())
   if value == input.value_in(setup) { return none }
   advice = advise(solve(try input.set_in(setup, value), situation.seconds), situation)
@@ -48,4 +65,58 @@ fn is_different(advice: Advice, usual: Advice) -> Bool {
   }
 
   advice.best.choice != usual.best.choice and not advice.is_toss_up_with(usual.best.choice)
+}
+
+// The rest is for the claims above, and is never run.
+
+spec fn may_come_before(first: Pair, second: Pair) -> Bool {
+  if is_marked(first) != is_marked(second) { is_marked(first) } else { first.swing >= second.swing }
+}
+
+spec fn is_marked(pair: Pair) -> Bool {
+  (pair.lower is some(lower) and lower.changes_call)
+    or (pair.higher is some(higher) and higher.changes_call)
+}
+
+// A percentage is tried ten points either way, the shot clock six seconds, and any other time one.
+spec fn is_right_pair(setup: Setup, situation: Situation, usual: Advice, pair: Pair) -> Bool {
+  input = pair.input
+  step = if input == :span(:shot_clock) { 6 } else if input is :span(_) { 1 } else { 10 }
+  (lower, higher) = (max(pair.value - step, input.low()), min(pair.value + step, input.high()))
+  swing = (pair.higher?.advice else usual).chance() - (pair.lower?.advice else usual).chance()
+  pair.value == input.value_in(setup)
+    and is_right_trial(setup, situation, usual, input, lower, pair.lower)
+    and is_right_trial(setup, situation, usual, input, higher, pair.higher)
+    and pair.swing == swing.abs()
+}
+
+// A trial has the advice for the game with just that one number changed.
+spec fn is_right_trial(
+  setup: Setup,
+  situation: Situation,
+  usual: Advice,
+  input: Input,
+  value: Int,
+  trial: Trial?,
+) -> Bool {
+  opaque
+  if value == input.value_in(setup) { return trial is none }
+  tried = trial else return false
+  changed = input.set_in(setup, value) else return false
+  tried.value == value
+    and tried.advice == advise(solve(changed, situation.seconds), situation)
+    and tried.changes_call == should_mark(changed, situation, usual, tried.advice)
+}
+
+// A trial is marked if "Expect a foul" comes or goes, if a coach would lose 0.05 percentage points
+// or more by keeping to the usual choice, or if there's only one choice left and it's another.
+spec fn should_mark(changed: Setup, situation: Situation, usual: Advice, advice: Advice) -> Bool {
+  if usual.expects_foul() or advice.expects_foul() {
+    return usual.expects_foul() != advice.expects_foul()
+  }
+
+  here = situation.position()
+  loss = true_chance(changed, here) - true_chance_after(changed, here, usual.best.choice)
+  choices = here.choices(changed.timing)
+  loss * 10_000 >= 5 * certain or (choices.size == 1 and choices[0] != usual.best.choice)
 }
