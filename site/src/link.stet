@@ -1,6 +1,6 @@
 // Writes an analysis as the parts of a link, and reads it back.
-import ./input { all_inputs }
-import ./setup { Setup }
+import ./input { Input, all_inputs }
+import ./setup { Setup, Team, Timing }
 import ./situation { Lead, Situation, TimeLeft, Turn }
 
 // Such as "3_20_theirs".
@@ -23,12 +23,37 @@ pub fn write_setup(setup: Setup) -> Text {
 }
 
 pub fn read_setup(text: Str) -> Setup? {
+  // A link is taken whole or not at all, so no number of a damaged one is left at its default.
+  spec parts = text.parts('_')
+  claim (result is not none)
+    == (parts.size == all_inputs.size and every i, input in all_inputs { fits(input, parts[i]) })
+  claim if result is some(read) {
+    every i, input in all_inputs { parsed_int(parts[i]) == some(input.value_in(read)) }
+  }
+
   numbers = text.split('_').list()
   if numbers.size != all_inputs.size { return none }
   var setup = Setup {}
-  for i, input in all_inputs { setup = try input.set_in(setup, try numbers[i].to_int()) }
+  for i, input in all_inputs {
+    invariant every done in 0..i {
+      parsed_int(parts[done]) == some(all_inputs[done].value_in(setup))
+    }
+
+    setup = try input.set_in(setup, try numbers[i].to_int())
+  }
+
   setup
 }
+
+spec fn fits(input: Input, part: [u8]) -> Bool {
+  parsed_int(part) is some(value) and input.low() <= value <= input.high()
+}
+
+pub proof fn situation_reads_back(situation: Situation) {
+  claim read_situation(write_situation(situation)) == situation
+}
+
+pub proof fn setup_reads_back(setup: Setup) { claim read_setup(write_setup(setup)) == setup }
 
 test "a link reads back as it was written" (situation: Situation, setup: Setup) {
   expect read_situation(write_situation(situation)) == situation
@@ -43,3 +68,30 @@ expect ["", "3_20", "13_20_ours", "3_0_ours", "3_2.5_ours", "3_20_mine"].all(
 
 expect read_setup("50_33") is none
 expect read_setup("50_33_76_28_14_10_4_50_33_76_28_14_10_4_0_2_1_24_50") is none
+
+// The round trip would still hold if the order changed, but links that have been sent would not.
+test "each number keeps its place in a link" {
+  us = Team {
+    two: 1,
+    three: 2,
+    free_throw: 3,
+    rebound: 4,
+    free_throw_rebound: 5,
+    turnover: 6,
+    late_foul: 7,
+  }
+
+  them = Team {
+    two: 21,
+    three: 22,
+    free_throw: 23,
+    rebound: 24,
+    free_throw_rebound: 25,
+    turnover: 26,
+    late_foul: 27,
+  }
+
+  timing = Timing { shot: 8, foul: 9, rebound: 0, shot_clock: 30 }
+  expect read_setup("1_2_3_4_5_6_7_21_22_23_24_25_26_27_8_9_0_30_11")
+    == Setup { us, them, timing, overtime: 11 }
+}
