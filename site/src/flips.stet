@@ -34,6 +34,9 @@ pub fn row(solution: Solution, turn: Turn, margin: Lead, seconds: TimeLeft) -> L
       and cell.advice.best.chance == true_chance(solution.setup, cell.situation.position())
   }
 
+  // A square has the very advice that picking it would give.
+  claim every cell in result { cell.advice == advise(solution, cell.situation) }
+
   List.filled_by(seconds, i => {
     situation = Situation { margin, seconds: i + 1, turn }
     Cell { situation, advice: advise(solution, situation) }
@@ -42,6 +45,14 @@ pub fn row(solution: Solution, turn: Turn, margin: Lead, seconds: TimeLeft) -> L
 
 // The rows go from the largest lead down to the largest deficit.
 pub fn rows(solution: Solution, turn: Turn, zoom: Zoom) -> List<List<Cell>> {
+  claim result.size == 2 * zoom.margin + 1
+  claim every i, cells in result {
+    cells.size == zoom.seconds and every j, cell in cells {
+      cell.situation == Situation { margin: zoom.margin - i, seconds: j + 1, turn }
+        and cell.advice == advise(solution, cell.situation)
+    }
+  }
+
   List.filled_by(2 * zoom.margin + 1, i => row(solution, turn, zoom.margin - i, zoom.seconds))
 }
 
@@ -49,8 +60,13 @@ pub fn rows(solution: Solution, turn: Turn, zoom: Zoom) -> List<List<Cell>> {
 pub data Stretch { call: Choice?, first: TimeLeft, last: TimeLeft }
 
 pub fn stretches(cells: [Cell]) -> List<Stretch> {
+  spec is_row = every i, cell in cells { cell.situation.seconds == i + 1 }
+  claim if is_row { sums_up(cells, result) }
+
   var found = List<Stretch>()
-  for cell in cells {
+  for done, cell in cells {
+    invariant if is_row { sums_up(cells[..done], found) }
+
     seconds = cell.situation.seconds
     if found.last() is some(stretch) and stretch.call == cell.call() {
       found[found.size - 1].last = seconds
@@ -60,4 +76,14 @@ pub fn stretches(cells: [Cell]) -> List<Stretch> {
   }
 
   found
+}
+
+// The stretches run end to end along the row, each has its cells' call, and no two could be joined.
+spec fn sums_up(cells: [Cell], found: [Stretch]) -> Bool {
+  (found.last()?.last else 0) == cells.size and every i, stretch in found {
+    stretch.first == (if i == 0 { 1 } else { found[i - 1].last + 1 })
+      and stretch.first <= stretch.last <= cells.size
+      and (i == 0 or found[i - 1].call != stretch.call)
+      and every second in stretch.first..=stretch.last { cells[second - 1].call() == stretch.call }
+  }
 }
