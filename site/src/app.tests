@@ -157,3 +157,17 @@ test "the foot of the page says when a team can hold the ball" {
     + "chance to foul, so that team wins."
   expect open_tab("/").texts(css("footer dd")).has(rule)
 }
+
+test "at the line, the call names the free throw's two choices" {
+  tab = open_tab("/?game=1_1_line")
+
+  // A miss uses up the last second. A make (76%) leaves them a heave, and 90% × 6% of those win.
+  expect tab.texts(css(".verdict li > span:first-child")) == ["Try to make it", "Miss on purpose"]
+  expect tab.texts(css(".verdict li b")) == ["95.9%", "100%"]
+  expect tab.is_visible("It beats “Try to make it” by 4.1 percentage points.")
+}
+
+test "the page doesn't give up while one choice can still win" {
+  tab = open_tab("/?game=-1_24_theirs")
+  expect tab.texts(css(".reason")) == ["It beats “Defend” by 18.0 percentage points."]
+}

@@ -118,3 +118,21 @@ test "when they hold the ball with a lead, we get no second chance to foul" {
   expect tab.texts(css(".root > *")) == ["We lose by 3", "0% to win"]
   expect tab.count(css(".node")) == 0
 }
+
+test "the dice can roll every box, and not just the first" {
+  set_time_limit(120s)
+  tab = open_tab("/?game=-1_1_line")
+  tab.type("Our free throws", "50")
+
+  // The free throw ties the game or loses it, and fair dice give both within twenty tries.
+  var seen = Set<Text>()
+  for _ in 0..20 {
+    tab.click("Play it out")
+    wait(1s)
+    seen.add(tab.texts(css("nav button"))[2])
+    tab.click("Start")
+    if seen.size == 2 { break }
+  }
+
+  expect seen.has("Free throw is good") and seen.has("No good")
+}

@@ -1,4 +1,8 @@
 import test_tabs { css, open_tab }
+import ./advice { Advice, advise }
+import ./setup { Setup }
+import ./situation { Turn }
+import ./solver { solve }
 
 with test_tabs
 
@@ -81,4 +85,55 @@ test "no square has the color of a shot while a leader can hold the ball" {
     square = "#square-1-{second}"
     expect tab.count(css("{square}.choice-run_clock, {square}.choice-any")) == 1
   }
+}
+
+// The classes that a square should have, from its advice and that of its neighbors.
+fn classes(advice: Advice, above: Advice?, before: Advice?) -> List<Text> {
+  gap = F64(advice.edge()) / 1e7
+  depth = if gap >= 5.0 { 3 } else if gap >= 2.0 { 2 } else if gap >= 0.5 { 1 } else { 0 }
+  name = if advice.is_toss_up() { "any" } else { advice.best.choice.name }
+  var names: List<Text> = ["square", "choice-{name}", "depth-{depth}"]
+  if advice.expects_foul() { names.push("fouled") }
+  if above is some(other) and clearly_differ(advice, other) { names.push("flips-above") }
+  if before is some(other) and clearly_differ(advice, other) { names.push("flips-before") }
+  names.sorted()
+}
+
+fn clearly_differ(one: Advice, other: Advice) -> Bool {
+  one.best.choice != other.best.choice and not one.is_toss_up() and not other.is_toss_up()
+}
+
+test "every square has the color, the depth and the lines that its advice calls for" {
+  set_time_limit(120s)
+  whose = each(Turn.theirs, Turn.ours, Turn.line)
+  tab = open_tab("/?game=0_9_{whose.name}")
+  solution = solve(Setup {}, 30)
+  for margin in -6..=6 {
+    for seconds in 1..=30 {
+      here = Situation { margin, seconds, turn: whose }
+      above = if margin < 6 {
+        advise(solution, Situation { ..here, margin: margin + 1 })
+      } else {
+        none
+      }
+
+      before = if seconds > 1 {
+        advise(solution, Situation { ..here, seconds: seconds - 1 })
+      } else {
+        none
+      }
+
+      drawn = tab.attribute(css("#square-{margin}-{seconds}"), "class") else ""
+      expect drawn.split(' ').list().sorted().join(" ")
+        == classes(advise(solution, here), above, before).join(" ")
+    }
+  }
+}
+
+test "the row that's put into words is the selected one, when we're behind too" {
+  tab = open_tab("/?game=-1_20_theirs")
+
+  // At 0:03 a foul leaves one second, which they use up by missing on purpose, so nothing wins.
+  expect tab.texts(css(".stretches button"))
+    == ["Defend 1–2 s", "Toss-up 3 s", "Foul 4–29 s", "Defend 30 s"]
 }

@@ -55,3 +55,20 @@ test "a number is marked if it leaves the call behind, even where the two that p
   expect tab.texts(css(".verdict h2")) == ["Run down the clock"]
   expect tab.texts(css(".changed")).has("At 18s Quick two 43.3%")
 }
+
+test "the table is out of use after a change of the clock too" {
+  tab = open_tab("/?game=-2_2_ours")
+  wait(1s)
+  tab.click("One second more")
+  expect tab.is_visible("Working it out…") and tab.is_disabled(css(".changed"))
+}
+
+test "a trial has the color of its own call" {
+  tab = open_tab("/?game=-2_2_ours")
+  wait(1s)
+  expect tab.texts(css(".result.choice-shoot_two")) == ["At 23% Quick two 9.0%"]
+  expect tab.count(css(".result.fouled")) == 0
+  tab.type("Our threes", "95")
+  wait(1s)
+  expect tab.texts(css(".result.fouled b")) == ["Expect a foul"]
+}
