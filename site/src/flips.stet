@@ -64,9 +64,7 @@ pub fn stretches(cells: [Cell]) -> List<Stretch> {
   claim if is_row { sums_up(cells, result) }
 
   var found = List<Stretch>()
-  for done, cell in cells {
-    invariant if is_row { sums_up(cells[..done], found) }
-
+  for cell in cells {
     seconds = cell.situation.seconds
     if found.last() is some(stretch) and stretch.call == cell.call() {
       found[found.size - 1].last = seconds

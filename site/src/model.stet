@@ -66,11 +66,6 @@ pub proof fn holding_wins(setup: Setup, position: Position) {
   require position.can_hold_ball(setup.timing) and not position.is_over()
   claim true_chance_after(setup, position, :run_clock)
     == if position.ball == :us { certain } else { 0 }
-
-  spec buzzer = Position { ..position, seconds: 0, phase: :late_defense }
-  prove outcomes(setup, position, :run_clock)
-    == [Outcome { event: :clock_run_down, odds: sure, next: buzzer }]
-  prove true_chance(setup, buzzer) == if position.ball == :us { certain } else { 0 }
 }
 
 // The prover knows more about `sum` than about a recursion, and an outcome with no odds adds
