@@ -171,3 +171,11 @@ test "the page doesn't give up while one choice can still win" {
   tab = open_tab("/?game=-1_24_theirs")
   expect tab.texts(css(".reason")) == ["It beats “Defend” by 18.0 percentage points."]
 }
+
+test "the page doesn't give up on a chance of less than a billionth" {
+  // Defending can't win this. Fouling can, about four times in ten billion.
+  tab = open_tab("/?game=-12_30_theirs")
+  expect tab.texts(css(".verdict li b")) == ["0%", "<0.1%"]
+  expect tab.texts(css(".verdict h2, .reason"))
+    == ["Foul", "It's a toss-up: “Defend” is as good, or nearly."]
+}
