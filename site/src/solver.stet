@@ -56,8 +56,21 @@ pub fn Solution.options(self, position: Position) -> List<Option> {
   claim result.map(it => it.choice) == position.choices(@setup.timing)
   claim every it in result { it.chance == true_chance_after(@setup, position, it.choice) }
 
+  // However the chances are rounded, only a sure thing is called one.
+  claim every it in result {
+    (it.chance == 0) == always_leaves(@setup, position, it.choice, 0)
+      and (it.chance == certain) == always_leaves(@setup, position, it.choice, certain)
+  }
+
   position.choices(@setup.timing)
     .map(choice => Option { choice, chance: weigh(@setup, @chances, position, choice) })
+}
+
+// Whether all that can come of a choice leaves us this same chance.
+spec fn always_leaves(setup: Setup, position: Position, choice: Choice, chance: Int) -> Bool {
+  every outcome in outcomes(setup, position, choice) {
+    outcome.odds == 0 or true_chance(setup, outcome.next) == chance
+  }
 }
 
 // The choice to recommend to whichever team is choosing. It's none once the game is over.
