@@ -31,12 +31,18 @@ pub spec fn best_of(setup: Setup, position: Position, choices: [Choice]) -> Int 
   if position.chooser() == :us { max(chance, others) } else { min(chance, others) }
 }
 
-// The average over all that can come of a choice, rounded down to a billionth.
+// The average over all that can come of a choice.
 pub spec fn true_chance_after(setup: Setup, position: Position, choice: Choice) -> Int {
   decreases (position.stage(), 1, 0)
 
   if not position.choices(setup.timing).has(choice) { return 0 }
-  weighted_sum(setup, position, outcomes(setup, position, choice)) / sure
+  average(weighted_sum(setup, position, outcomes(setup, position, choice)))
+}
+
+// Of chances that have been weighted by their odds. It's rounded down to a billionth, but never to
+// none.
+pub spec fn average(weighted: Int) -> Int {
+  if 0 < weighted < sure { 1 } else { weighted / sure }
 }
 
 pub spec fn weighted_sum(setup: Setup, position: Position, branches: [Outcome]) -> Int {

@@ -146,17 +146,24 @@ fn weigh(setup: Setup, later: [Chance], position: Position, choice: Choice) -> C
   proved require is_right(setup, later) and slot(position) <= later.size
   proved require position.choices(setup.timing).has(choice)
   claim result == true_chance_after(setup, position, choice)
+  claim (result == 0) == always_leaves(setup, position, choice, 0)
+  claim (result == certain) == always_leaves(setup, position, choice, certain)
 
   branches = outcomes(setup, position, choice)
   var total = 0
   for done, branch in branches {
     invariant total == weighted_sum(setup, position, branches[..done])
     invariant 0 <= total <= branches[..done].sum(it => it.odds) * certain
+    invariant (total == 0)
+      == every it in branches[..done] { it.odds == 0 or true_chance(setup, it.next) == 0 }
+    invariant (total == branches[..done].sum(it => it.odds) * certain)
+      == every it in branches[..done] { it.odds == 0 or true_chance(setup, it.next) == certain }
 
     total += branch.odds * later[slot(branch.next)]
   }
 
-  total / sure
+  // The smallest chance is still a chance, and beats a choice that has none.
+  if total == 0 { 0 } else { max(total / sure, 1) }
 }
 
 table final_chance(setup: Setup, margin: Margin) -> Chance {

@@ -1,6 +1,6 @@
 // The game as a tree, whose branches are made as they're needed.
 import ./advice { advise, opening }
-import ./model { Chance, true_chance, true_chance_after, weighted_sum_is_a_sum }
+import ./model { Chance, average, true_chance, true_chance_after, weighted_sum_is_a_sum }
 import ./play { Event, Odds, Outcome, outcomes, sure }
 import ./position { Choice, Position }
 import ./rulebook { events_fit_the_choice }
@@ -90,7 +90,7 @@ pub fn branches(solution: Solution, fork: Fork) -> List<Branch> {
   }
 
   // A box's chance is the average of the boxes after it.
-  claim from.is_over() or result.sum(it => it.odds * it.chance) / sure == worth(setup, fork)
+  claim from.is_over() or average(result.sum(it => it.odds * it.chance)) == worth(setup, fork)
 
   match fork.chosen {
     some(choice) => by_luck(solution, fork.position, choice)
@@ -157,7 +157,7 @@ fn by_choice(solution: Solution, from: Position) -> List<Branch> {
 fn by_luck(solution: Solution, from: Position, choice: Choice) -> List<Branch> {
   require from.choices(solution.setup.timing).has(choice)
   spec setup = solution.setup
-  claim result.sum(it => it.odds * it.chance) / sure == true_chance_after(setup, from, choice)
+  claim average(result.sum(it => it.odds * it.chance)) == true_chance_after(setup, from, choice)
 
   proof weighted_sum_is_a_sum(setup, from, outcomes(setup, from, choice))
   outcomes(solution.setup, from, choice).filter(it => it.odds > 0).map(outcome => Branch {

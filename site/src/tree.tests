@@ -16,7 +16,9 @@ test "each box's chance is the average of the boxes after it" (
   for turn in turns {
     onward = branches(solution, fork)
     if onward.is_empty() { break }
-    expect onward.sum(it => it.odds * it.chance) / sure == chance
+    rounded_down = onward.sum(it => it.odds * it.chance) / sure
+    can_win = onward.any(it => it.odds > 0 and it.chance > 0)
+    expect chance == if can_win { max(rounded_down, 1) } else { 0 }
     taken = onward[Int(turn) % onward.size]
     (fork, chance) = (taken.to, taken.chance)
   }
