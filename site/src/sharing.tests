@@ -38,3 +38,12 @@ test "updating the address leaves a half-typed field alone" {
   wait(250ms)
   expect tab.is_focused("Their threes") and tab.address().contains("_50_4_76_")
 }
+
+test "the warning of a damaged link waits to be read, even in a tab that's out of sight" {
+  tab = open_tab("/?game=99_9_ours&numbers=50_33")
+  tab.hide()
+  wait(10m)
+  tab.show()
+  expect tab.is_visible("The link's score and clock couldn't be read, so this is an example.")
+  expect tab.is_visible("The link's rates couldn't be read, so these are the usual ones.")
+}
