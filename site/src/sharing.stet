@@ -12,13 +12,16 @@ live numbers = link.write_setup(analysis.setup)
 
 task warn_of_damaged_link {
   if router.query("game") is some(text) and link.read_situation(text) is none {
-    toasts.show("The link's score and clock couldn't be read, so this is an example.", kind: :error)
+    warn("The link's score and clock couldn't be read, so this is an example.")
   }
 
   if router.query("numbers") is some(text) and link.read_setup(text) is none {
-    toasts.show("The link's rates couldn't be read, so these are the usual ones.", kind: :error)
+    warn("The link's rates couldn't be read, so these are the usual ones.")
   }
 }
+
+// It stays until it's dismissed, since nothing else shows that the numbers aren't the sender's.
+fn warn(text: Str) { toasts.show(text, kind: :error, duration: 0s) }
 
 task update_address {
   restart on @game, @numbers
