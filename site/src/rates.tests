@@ -73,3 +73,12 @@ test "a field that's half typed gives way when a finger moves its slider" {
   expect tab.value("Their threes") == tab.value("Their threes, slider")
   expect tab.count(css(".field small")) == 0
 }
+
+test "a slip after Enter doesn't lose the number that was entered" {
+  tab = open_tab("/")
+  tab.type("Their threes", "40")
+  tab.press("enter")
+  tab.press("x")
+  tab.focus("Our threes")
+  expect tab.value("Their threes") == "40"
+}
