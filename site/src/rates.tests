@@ -1,4 +1,5 @@
 import test_tabs { css, open_blank_tab, open_tab }
+import ./setup { Percent }
 
 with test_tabs
 
@@ -81,4 +82,21 @@ test "a slip after Enter doesn't lose the number that was entered" {
   tab.press("x")
   tab.focus("Our threes")
   expect tab.value("Their threes") == "40"
+}
+
+// What's typed over a field is a number or a slip, and the edit ends in one of two ways.
+data Edit { number: Percent, has_slip: Bool, ends_with_enter: Bool }
+type Edits = List<Edit> where it.size <= 4
+
+test "a field keeps the last number that was entered, however the edits go" (edits: Edits) {
+  set_time_limit(120s)
+  tab = open_tab("/")
+  var entered = 33
+  for it in edits {
+    tab.type("Their threes", if it.has_slip { "{it.number}x" } else { "{it.number}" })
+    if it.ends_with_enter { tab.press("enter") } else { tab.focus("Our threes") }
+    if not it.has_slip { entered = it.number }
+    expect tab.value("Their threes, slider") == "{entered}"
+    expect tab.count(css(".field small")) == if it.has_slip and it.ends_with_enter { 1 } else { 0 }
+  }
 }
