@@ -82,6 +82,7 @@ view Field(input: Input) {
       aria-invalid={@is_invalid}
       value={@typed?.text else "{@number}"}
       on.input={type_in(value)}
+      on.keydown.enter={if not @is_invalid { @draft = none }}
       on.blur={@draft = none}
     />
     <span>{input.unit()}</span>
