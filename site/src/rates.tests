@@ -64,6 +64,15 @@ test "a reset can be undone" {
   expect tab.value("Our twos") == "61"
 }
 
+test "undoing a reset keeps a number that was entered since" {
+  tab = open_tab("/")
+  tab.type("Their threes", "40")
+  tab.click("Reset")
+  tab.type("Our twos", "61")
+  tab.click("Undo")
+  expect tab.value("Their threes") == "40" and tab.value("Our twos") == "61"
+}
+
 test "a field that's half typed gives way when a finger moves its slider" {
   set_time_limit(120s)
   tab = open_blank_tab()
