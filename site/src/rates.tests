@@ -1,5 +1,4 @@
 import test_tabs { css, open_blank_tab, open_tab }
-import ./setup { Percent }
 
 with test_tabs
 
@@ -94,18 +93,22 @@ test "a slip after Enter doesn't lose the number that was entered" {
 }
 
 // What's typed over a field is a number or a slip, and the edit ends in one of two ways.
-data Edit { number: Percent, has_slip: Bool, ends_with_enter: Bool }
-type Edits = List<Edit> where it.size <= 4
+table Edit       | has_slip: Bool | ends_with_enter: Bool {
+  number_left    | false          | false
+  number_entered | false          | true
+  slip_left      | true           | false
+  slip_entered   | true           | true
+}
 
-test "a field keeps the last number that was entered, however the edits go" (edits: Edits) {
+test "a field keeps the last number that was entered, whichever edit follows which" {
   set_time_limit(120s)
   tab = open_tab("/")
   var entered = 33
-  for it in edits {
-    tab.type("Their threes", if it.has_slip { "{it.number}x" } else { "{it.number}" })
+  for i, it in Edit.all.flat_map(first => Edit.all.flat_map(second => [first, second])) {
+    tab.type("Their threes", if it.has_slip { "{i}x" } else { "{i}" })
     if it.ends_with_enter { tab.press("enter") } else { tab.focus("Our threes") }
-    if not it.has_slip { entered = it.number }
+    if not it.has_slip { entered = i }
     expect tab.value("Their threes, slider") == "{entered}"
-    expect tab.count(css(".field small")) == if it.has_slip and it.ends_with_enter { 1 } else { 0 }
+    expect tab.count(css(".field small")) == if it == :slip_entered { 1 } else { 0 }
   }
 }
