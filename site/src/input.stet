@@ -79,6 +79,16 @@ pub fn Input.set_in(self, setup: Setup, value: Int) -> Setup? {
   }
 }
 
+// Undoes a reset. Every number gets its old value back, unless it has been given a new one since.
+pub fn undo_reset(before: Setup, now: Setup) -> Setup {
+  claim every input: Input {
+    is_new = input.value_in(now) != input.value_in(Setup {})
+    input.value_in(result) == input.value_in(if is_new { now } else { before })
+  }
+
+  before
+}
+
 table rate_of(team: Team, rate: Rate) -> Int {
   _ | :two                => team.two
   _ | :three              => team.three

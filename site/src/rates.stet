@@ -1,7 +1,7 @@
 // The form for the teams' percentages and for how long each action takes.
 import widgets/toasts
 import ./analysis
-import ./input { Input, Rate, Span }
+import ./input { Input, Rate, Span, undo_reset }
 import ./setup { Setup }
 
 pub view Rates() {
@@ -43,7 +43,9 @@ action reset() {
 
   before = analysis.setup
   analysis.use_setup(Setup {})
-  if await toasts.show_with_button("The numbers were reset.", "Undo") { analysis.use_setup(before) }
+  if await toasts.show_with_button("The numbers were reset.", "Undo") {
+    analysis.use_setup(undo_reset(before, analysis.setup))
+  }
 }
 
 // What's being typed in a field, what the field held beforehand, and what it now stands for.
