@@ -86,7 +86,20 @@ pub fn undo_reset(before: Setup, now: Setup) -> Setup {
     input.value_in(result) == input.value_in(if is_new { now } else { before })
   }
 
-  before
+  var restored = before
+  for done, input in all_inputs {
+    invariant every it: Input {
+      is_kept = all_inputs[..done].has(it) and it.value_in(now) != it.value_in(Setup {})
+      it.value_in(restored) == it.value_in(if is_kept { now } else { before })
+    }
+
+    value = input.value_in(now)
+    if value != input.value_in(Setup {}) {
+      restored = input.set_in(restored, value) else panic("a setup's numbers are in range")
+    }
+  }
+
+  restored
 }
 
 table rate_of(team: Team, rate: Rate) -> Int {
