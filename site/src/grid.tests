@@ -137,3 +137,19 @@ test "the row that's put into words is the selected one, when we're behind too" 
   expect tab.texts(css(".stretches button"))
     == ["Defend 1–2 s", "Toss-up 3 s", "Foul 4–29 s", "Defend 30 s"]
 }
+
+test "the square that the arrow keys reach is kept in view, even as the grid widens" {
+  set_time_limit(120s)
+  tab = open_tab("/?game=-3_20_theirs")
+  tab.resize(1280, 300)
+  tab.focus(css(".squares"))
+  for (key, presses) in [("down", 9), ("up", 24)] {
+    for _ in 0..presses {
+      tab.press(key)
+      square = tab.bounding_box(css(".square[aria-selected=true]"))
+      expect square.y >= 0.0 and square.y + square.height <= 300.0
+    }
+  }
+
+  expect tab.texts(css(".reading")) == ["Up 12", "0:20"]
+}
