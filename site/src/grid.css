@@ -17,6 +17,7 @@
   line-height: 1.5rem;
   text-align: center;
   cursor: pointer;
+  scroll-margin: 1rem;
 }
 
 .depth-1 { --depth: 42%; }

@@ -47,7 +47,7 @@ view Squares() {
     role="grid"
     tabindex="0"
     aria-label="The best choice, by margin and seconds left"
-    aria-activedescendant="square-{analysis.situation.margin}-{analysis.situation.seconds}"
+    aria-activedescendant={square_id(analysis.situation)}
     on.keydown.left.prevent={step(0, -1)}
     on.keydown.right.prevent={step(0, 1)}
     on.keydown.up.prevent={step(1, 0)}
@@ -80,7 +80,7 @@ view Square(cell: Cell, flips_above: Bool, flips_before: Bool) {
   live description = describe(cell)
 
   <div
-    id="square-{cell.situation.margin}-{cell.situation.seconds}"
+    id={square_id(cell.situation)}
     class="square {color(cell.call())} depth-{depth(cell)}"
     class.fouled={cell.advice.expects_foul()}
     class.flips-above={flips_above}
@@ -139,7 +139,12 @@ fn step(points: Int, seconds: Int) {
   now = analysis.situation
   margin = Lead.of(now.margin + points) else return
   go_to(Situation { ..now, margin, seconds: TimeLeft.of(now.seconds + seconds) else return })
+
+  // The focus stays on the grid, so the browser doesn't follow the square by itself.
+  Window.scroll_into_view(square_id(analysis.situation))
 }
+
+fn square_id(situation: Situation) -> HtmlName { "square-{situation.margin}-{situation.seconds}" }
 
 fn describe(cell: Cell) -> Text {
   situation = cell.situation
