@@ -14,6 +14,9 @@ pub fn Zoom.shows(self, situation: Situation) -> Bool {
   situation.seconds <= @seconds and situation.margin.abs() <= @margin
 }
 
+// The grid falls back on the wide zoom, and looks up the situation's row in it.
+pub proof fn wide_shows_everything(situation: Situation) { claim Zoom.wide.shows(situation) }
+
 pub data Cell { situation: Situation, advice: Advice }
 
 // The choice that a cell is colored by, which is none for a toss-up.
@@ -45,6 +48,8 @@ pub fn row(solution: Solution, turn: Turn, margin: Lead, seconds: TimeLeft) -> L
 
 // The rows go from the largest lead down to the largest deficit.
 pub fn rows(solution: Solution, turn: Turn, zoom: Zoom) -> List<List<Cell>> {
+  require zoom.seconds <= solution.seconds
+  claim never panics
   claim result.size == 2 * zoom.margin + 1
   claim every i, cells in result {
     cells.size == zoom.seconds and every j, cell in cells {
@@ -62,6 +67,7 @@ pub data Stretch { call: Choice?, first: TimeLeft, last: TimeLeft }
 pub fn stretches(cells: [Cell]) -> List<Stretch> {
   spec is_row = every i, cell in cells { cell.situation.seconds == i + 1 }
   claim if is_row { sums_up(cells, result) }
+  claim never panics
 
   var found = List<Stretch>()
   for cell in cells {

@@ -64,6 +64,9 @@ pub fn Input.value_in(self, setup: Setup) -> Int {
 // Returns the setup with this number changed, or none if the value is out of range.
 pub fn Input.set_in(self, setup: Setup, value: Int) -> Setup? {
   claim (result is not none) == (@low() <= value <= @high())
+
+  // So the range that a field offers is no wider than what a Setup can hold.
+  claim never panics
   claim if result is some(changed) {
     every input: Input {
       input.value_in(changed) == if input == self { value } else { input.value_in(setup) }
@@ -85,6 +88,8 @@ pub fn undo_reset(before: Setup, now: Setup) -> Setup {
     is_new = input.value_in(now) != input.value_in(Setup {})
     input.value_in(result) == input.value_in(if is_new { now } else { before })
   }
+
+  claim never panics
 
   var restored = before
   for done, input in all_inputs {

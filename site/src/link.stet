@@ -9,6 +9,8 @@ pub fn write_situation(situation: Situation) -> Text {
 }
 
 pub fn read_situation(text: Str) -> Situation? {
+  claim never panics
+
   [margin, seconds, turn] = text.split('_').list() else return none
   Situation {
     margin: try Lead.of(try margin.to_int()),
@@ -30,6 +32,8 @@ pub fn read_setup(text: Str) -> Setup? {
   claim if result is some(read) {
     every i, input in all_inputs { parsed_int(parts[i]) == some(input.value_in(read)) }
   }
+
+  claim never panics
 
   numbers = text.split('_').list()
   if numbers.size != all_inputs.size { return none }

@@ -22,6 +22,12 @@ pub data Branch {
   odds: Odds,
 }
 
+// The clock has been solved this far back, and any choice that has been made is on offer.
+pub fn Fork.is_in(self, solution: Solution) -> Bool {
+  @position.seconds <= solution.seconds
+    and (@chosen is not some(choice) or @position.choices(solution.setup.timing).has(choice))
+}
+
 // Our chance at a fork, in the model.
 pub spec fn worth(setup: Setup, fork: Fork) -> Int {
   choice = fork.chosen else return true_chance(setup, fork.position)
@@ -43,6 +49,10 @@ pub spec fn fork_at(setup: Setup, position: Position) -> Fork {
 
 // The tree begins with our choice, unless their best move is to foul before we can make it.
 pub fn root(solution: Solution, situation: Situation) -> Fork {
+  require situation.seconds <= solution.seconds
+  claim never panics
+  claim result.is_in(solution)
+
   spec advice = advise(solution, situation)
   spec here = situation.position()
   claim result == Fork {
@@ -56,6 +66,10 @@ pub fn root(solution: Solution, situation: Situation) -> Fork {
 }
 
 pub fn branches(solution: Solution, fork: Fork) -> List<Branch> {
+  require fork.is_in(solution)
+  claim never panics except ["deep recursion"]
+  claim terminates
+  claim every branch in result { branch.to.is_in(solution) }
   claim result.is_empty() == fork.position.is_over()
   claim fork.position.is_over() or result.sum(it => it.odds) == sure
   claim every branch in result { branch.to.position.seconds <= fork.position.seconds }
@@ -100,6 +114,7 @@ pub fn branches(solution: Solution, fork: Fork) -> List<Branch> {
 
 // A step is enough to name its box, which `follow` and the diagram's keys rely on.
 pub proof fn steps_differ(solution: Solution, fork: Fork) {
+  require fork.is_in(solution)
   claim if branches(solution, fork) returns boxes {
     every later in 0..boxes.size {
       every earlier in 0..later { boxes[earlier].step != boxes[later].step }
@@ -135,6 +150,7 @@ pub spec fn is_box_for_outcome(setup: Setup, outcome: Outcome, branch: Branch) -
 }
 
 fn by_choice(solution: Solution, from: Position) -> List<Branch> {
+  require from.seconds <= solution.seconds
   claim every branch in result {
     branch.step is :chose(choice)
       and branch.chance == true_chance_after(solution.setup, from, choice)
@@ -171,9 +187,11 @@ fn by_luck(solution: Solution, from: Position, choice: Choice) -> List<Branch> {
 
 // Defending and running the clock leave nothing to luck, so they lead straight to the next fork.
 fn after_choice(solution: Solution, from: Position, choice: Choice) -> Fork {
+  proved require from.seconds <= solution.seconds
   proved require from.choices(solution.setup.timing).has(choice)
+  decreases (from.stage(), 0)
   spec setup = solution.setup
-  claim result.position.seconds <= from.seconds
+  claim result.position.seconds <= from.seconds and result.is_in(solution)
   claim worth(setup, result) == true_chance_after(setup, from, choice)
   claim if choice is :defend | :run_clock {
     every outcome in outcomes(setup, from, choice) { result == fork_at(setup, outcome.next) }
@@ -188,7 +206,8 @@ fn after_choice(solution: Solution, from: Position, choice: Choice) -> Fork {
 // A choice that's the only one isn't worth a fork of its own.
 fn next_fork(solution: Solution, position: Position) -> Fork {
   require position.seconds <= solution.seconds
-  claim result.position.seconds <= position.seconds
+  decreases (position.stage(), 1)
+  claim result.position.seconds <= position.seconds and result.is_in(solution)
   claim result == fork_at(solution.setup, position)
   claim worth(solution.setup, result) == true_chance(solution.setup, position)
 
@@ -206,6 +225,9 @@ fn next_fork(solution: Solution, position: Position) -> Fork {
 
 // Takes the steps for as long as they're possible, since a new rate may have ruled one out.
 pub fn follow(solution: Solution, start: Fork, steps: [Step]) -> List<Branch> {
+  require start.is_in(solution)
+  claim never panics except ["deep recursion"]
+  claim every branch in result { branch.to.is_in(solution) }
   claim result.size <= steps.size
   claim every i, branch in result {
     branch.step == steps[i] and branches(solution, end_of(start, result[..i])).has(branch)
@@ -217,6 +239,8 @@ pub fn follow(solution: Solution, start: Fork, steps: [Step]) -> List<Branch> {
 
   var taken = List<Branch>()
   for step in steps {
+    invariant every branch in taken { branch.to.is_in(solution) }
+
     fork = taken.last()?.to else start
     taken.push(branches(solution, fork).first_where(it => it.step == step) else break)
   }

@@ -26,6 +26,8 @@ pub fn try_all(setup: Setup, situation: Situation) -> List<Pair> {
     every earlier in 0..later { may_come_before(result[earlier], result[later]) }
   }
 
+  claim never panics
+
   usual = advise(solve(setup, situation.seconds), situation)
   var pairs = all_inputs.map(input => {
     lower = try_one(setup, situation, usual, input, -nudge(input))
