@@ -158,6 +158,11 @@ test "the foot of the page says when a team can hold the ball" {
   expect open_tab("/").texts(css("footer dd")).has(rule)
 }
 
+test "the foot of the page says how a hurried shot is rounded" {
+  rule = "keeps that part of its percentage, rounded down to a whole number."
+  expect open_tab("/").has_text(css("footer"), rule)
+}
+
 test "at the line, the call names the free throw's two choices" {
   tab = open_tab("/?game=1_1_line")
 
