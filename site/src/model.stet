@@ -63,6 +63,7 @@ pub proof fn defending_hands_over(setup: Setup, position: Position) {
   spec defended = Position { ..position, phase: :offense }
   claim true_chance_after(setup, position, :defend) == true_chance(setup, defended)
 
+  // It has just one outcome, so there's nothing to round.
   prove outcomes(setup, position, :defend)
     == [Outcome { event: :no_foul, odds: sure, next: defended }]
 }

@@ -117,6 +117,7 @@ pub fn Solution.best(self, position: Position) -> Option? {
       and true_chance_after(@setup, position, :run_clock)
         == if position.ball == :us { certain } else { 0 }
   } by {
+    // Holding the ball leads straight to the buzzer.
     holding_wins(@setup, position)
   }
 

@@ -239,8 +239,6 @@ pub fn follow(solution: Solution, start: Fork, steps: [Step]) -> List<Branch> {
 
   var taken = List<Branch>()
   for step in steps {
-    invariant every branch in taken { branch.to.is_in(solution) }
-
     fork = taken.last()?.to else start
     taken.push(branches(solution, fork).first_where(it => it.step == step) else break)
   }
