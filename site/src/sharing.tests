@@ -47,3 +47,8 @@ test "the warning of a damaged link waits to be read, even in a tab that's out o
   expect tab.is_visible("The link's score and clock couldn't be read, so this is an example.")
   expect tab.is_visible("The link's rates couldn't be read, so these are the usual ones.")
 }
+
+test "a link that's edited by hand is taken, with no warning" {
+  tab = open_tab("/?game=3_20_theirs&numbers=50_33_76_28_14_10_4_50_33_76_28_14_10_4_5_2_1_24_5")
+  expect tab.value("We win overtime") == "5" and tab.count(css(".toast")) == 0
+}
