@@ -184,3 +184,14 @@ test "the page doesn't give up on a chance of less than a billionth" {
   expect tab.texts(css(".verdict h2, .reason"))
     == ["Foul", "It's a toss-up: “Defend” is as good, or nearly."]
 }
+
+test "a fraction of a percent decides between two hurried shots" {
+  tab = open_tab("/?game=-2_1_ours")
+  tab.type("Our twos", "55")
+  tab.type("Our threes", "29")
+
+  // The two wins 90% × 11% × 50% of games, which is 4.95%, and the three 90% × 5.8%, or 5.22%.
+  expect tab.texts(css(".verdict h2")) == ["Quick three"]
+  expect tab.is_visible("The call · we win 5.2%")
+  expect tab.texts(css(".verdict li b")) == ["5.0%", "5.2%"]
+}
