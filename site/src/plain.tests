@@ -66,7 +66,7 @@ fn Plain.shot(edit self, points: Int, left: Int, lead: Int, is_us: Bool) -> F64 
   team = @rates(is_us)
   needed = @setup.timing.shot
   usual = if points == 2 { team.two } else { team.three }
-  makes = share(usual * min(left, needed) / needed)
+  makes = share(usual) * F64(min(left, needed)) / F64(needed)
   made = @give_up(left - needed, lead + points, is_us)
   missed = @rebound(team.rebound, left - needed, lead, is_us)
   lost = @give_up(left - needed, lead, is_us)

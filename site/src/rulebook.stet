@@ -41,8 +41,16 @@ pub proof fn actions_take_their_time(setup: Setup, from: Position, choice: Choic
 
 pub proof fn odds_follow_from_the_rates(setup: Setup, from: Position, choice: Choice) {
   require from.choices(setup.timing).has(choice)
+
+  // Odds are less than a millionth off, so they're exact wherever they come out even.
+  spec parts = setup.timing.shot
   claim every outcome in outcomes(setup, from, choice) {
-    outcome.odds == millionths(setup, from, choice, outcome.event)
+    (outcome.odds * parts - exact_odds(setup, from, choice, outcome.event)).abs() < parts
+  }
+
+  // The harm would be a shot that could go in, but is rounded down to one that can't.
+  claim every outcome in outcomes(setup, from, choice) {
+    (outcome.odds == 0) == (exact_odds(setup, from, choice, outcome.event) == 0)
   }
 }
 
@@ -94,8 +102,9 @@ spec fn seconds_for(setup: Setup, from: Position, event: Event) -> Int {
   }
 }
 
-// Each event's odds are the product of three percentages.
-spec fn millionths(setup: Setup, from: Position, choice: Choice, event: Event) -> Int {
+// Each event's odds are the product of three percentages. So that nothing is rounded, they're
+// counted in parts of a millionth, which has as many parts as a shot takes seconds.
+spec fn exact_odds(setup: Setup, from: Position, choice: Choice, event: Event) -> Int {
   (offense, defense) = if from.ball == :us {
     (setup.us, setup.them)
   } else {
@@ -106,27 +115,25 @@ spec fn millionths(setup: Setup, from: Position, choice: Choice, event: Event) -
   is_free_throw = choice is :try_to_make | :miss_on_purpose
   shoots = if is_free_throw { 100 } else { 100 - offense.turnover }
   rebounds = if is_free_throw { offense.free_throw_rebound } else { offense.rebound }
+  parts = setup.timing.shot
   makes = match choice {
-    :shoot_two => in_the_time_left(offense.two, from.seconds, setup.timing.shot)
-    :shoot_three => in_the_time_left(offense.three, from.seconds, setup.timing.shot)
-    :try_to_make => offense.free_throw
+    :shoot_two => offense.two * min(from.seconds, parts)
+    :shoot_three => offense.three * min(from.seconds, parts)
+    :try_to_make => offense.free_throw * parts
     else => 0
   }
 
+  all = 100 * parts
   match event {
-    :no_foul | :clock_run_down => 100 * 100 * 100
-    :fouled => (100 - late) * 100 * 100
-    :fouled_on_three => late * 100 * 100
-    :turnover => offense.turnover * 100 * 100
+    :no_foul | :clock_run_down => 100 * all * 100
+    :fouled => (100 - late) * all * 100
+    :fouled_on_three => late * all * 100
+    :turnover => offense.turnover * all * 100
     :made_two | :made_three | :made_free_throw => shoots * makes * 100
-    :missed => shoots * (100 - makes) * 100
-    :offensive_rebound => shoots * (100 - makes) * rebounds
-    :defensive_rebound => shoots * (100 - makes) * (100 - rebounds)
+    :missed => shoots * (all - makes) * 100
+    :offensive_rebound => shoots * (all - makes) * rebounds
+    :defensive_rebound => shoots * (all - makes) * (100 - rebounds)
   }
-}
-
-spec fn in_the_time_left(rate: Int, left: Int, needed: Int) -> Int {
-  if left < needed and needed > 0 { rate * left / needed } else { rate }
 }
 
 // Of the team with the ball.
