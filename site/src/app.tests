@@ -17,14 +17,14 @@ test "with one shot left, the chances are those worked out by hand" {
   tab.type("Clock", "2")
 
   // We get a shot 90% of the time, at two fifths of the usual percentage. A two (20%) ties, which
-  // is worth half, and a three (13%) wins.
+  // is worth half, and a three (13.2%) wins.
   expect tab.texts(css(".verdict li span:first-child:not(.bar span)"))
     == ["Quick two", "Quick three"]
-  expect tab.texts(css(".verdict li b")) == ["9.0%", "11.7%"]
+  expect tab.texts(css(".verdict li b")) == ["9.0%", "11.9%"]
   expect tab.texts(css(".verdict h2")) == ["Quick three"]
-  expect tab.is_visible("The call · we win 11.7%")
-  expect tab.is_visible("It beats “Quick two” by 2.7 percentage points.")
-  expect tab.attribute(css(".verdict .best .bar span"), "style") == "width: 11.7%;"
+  expect tab.is_visible("The call · we win 11.9%")
+  expect tab.is_visible("It beats “Quick two” by 2.9 percentage points.")
+  expect tab.attribute(css(".verdict .best .bar span"), "style") == "width: 11.88%;"
 }
 
 test "if their best move is to foul first, the chance that's announced allows for it" {
@@ -124,8 +124,8 @@ test "a leader with the ball is told to run down the clock, even if a shot is as
 test "a leader expects a foul, and wins for certain if none comes" {
   tab = open_tab("/?game=1_6_ours")
   expect tab.texts(css(".verdict h2")) == ["Expect a foul"]
-  expect tab.is_visible("The call · we win 90.9%")
-  expect tab.texts(css(".verdict li b")) == ["100%", "97.9%", "99.1%"]
+  expect tab.is_visible("The call · we win 90.8%")
+  expect tab.texts(css(".verdict li b")) == ["100%", "97.8%", "99.1%"]
 }
 
 test "a team that's behind has to foul a leader who can hold the ball" {
@@ -138,7 +138,7 @@ test "defending has a chance only if the shot clock makes the leader shoot" {
   tab = open_tab("/?game=-1_24_theirs")
   expect tab.texts(css(".verdict li b")) == ["0%", "18.0%"]
   tab.type("Clock", "25")
-  expect tab.texts(css(".verdict li b")) == ["9.1%", "18.1%"]
+  expect tab.texts(css(".verdict li b")) == ["9.2%", "18.1%"]
   tab.type("Clock", "28")
   expect tab.texts(css(".verdict li b")) == ["13.0%", "18.5%"]
   tab.type("Shot clock", "30")
@@ -148,7 +148,7 @@ test "defending has a chance only if the shot clock makes the leader shoot" {
 test "a team that's tied can't hold the ball to the buzzer" {
   tab = open_tab("/?game=0_4_ours")
   expect tab.texts(css(".verdict li > span:first-child")) == ["Quick two", "Quick three"]
-  expect tab.texts(css(".verdict li b")) == ["68.0%", "61.7%"]
+  expect tab.texts(css(".verdict li b")) == ["68.0%", "61.9%"]
 }
 
 test "the foot of the page says when a team can hold the ball" {
@@ -158,18 +158,18 @@ test "the foot of the page says when a team can hold the ball" {
   expect open_tab("/").texts(css("footer dd")).has(rule)
 }
 
-test "the foot of the page says how a hurried shot is rounded" {
-  rule = "keeps that part of its percentage, rounded down to a whole number."
+test "the foot of the page says that a hurried shot keeps its fraction" {
+  rule = "keeps that part of its percentage, fraction and all: a fifth of 29% is 5.8%."
   expect open_tab("/").has_text(css("footer"), rule)
 }
 
 test "at the line, the call names the free throw's two choices" {
   tab = open_tab("/?game=1_1_line")
 
-  // A miss uses up the last second. A make (76%) leaves them a heave, and 90% × 6% of those win.
+  // A miss uses up the last second. A make (76%) leaves them a heave, and 90% × 6.6% of those win.
   expect tab.texts(css(".verdict li > span:first-child")) == ["Try to make it", "Miss on purpose"]
-  expect tab.texts(css(".verdict li b")) == ["95.9%", "100%"]
-  expect tab.is_visible("It beats “Try to make it” by 4.1 percentage points.")
+  expect tab.texts(css(".verdict li b")) == ["95.5%", "100%"]
+  expect tab.is_visible("It beats “Try to make it” by 4.5 percentage points.")
 }
 
 test "the page doesn't give up while one choice can still win" {
@@ -194,4 +194,17 @@ test "a fraction of a percent decides between two hurried shots" {
   expect tab.texts(css(".verdict h2")) == ["Quick three"]
   expect tab.is_visible("The call · we win 5.2%")
   expect tab.texts(css(".verdict li b")) == ["5.0%", "5.2%"]
+}
+
+test "a hurried three keeps its fraction, whether or not it comes out even" {
+  // 90% × 19.8% × 50% is 8.91%.
+  tab = open_tab("/?game=-3_3_ours")
+  expect tab.texts(css(".verdict h2, .verdict li b")) == ["Expect a foul", "0%", "8.9%"]
+  expect tab.is_visible("The call · we win 0.8%")
+
+  // 90% × 33% ÷ 7 × 50% is 2.12%.
+  tab.type("Clock", "1")
+  tab.type("Getting a shot", "7")
+  expect tab.texts(css(".verdict h2")) == ["Quick three"]
+  expect tab.is_visible("The call · we win 2.1%")
 }

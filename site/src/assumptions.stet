@@ -20,8 +20,8 @@ pub view Assumptions() {
       </Point>
       <Point title="Shots">
         "A shot with only part of the time that it needs keeps that part of its percentage, "
-        "rounded down to a whole number. Each possession, and each offensive rebound, starts with "
-        "a full shot clock."
+        "fraction and all: a fifth of 29% is 5.8%. Each possession, and each offensive rebound, "
+        "starts with a full shot clock."
       </Point>
       <Point title="Fouls">
         "A foul gives two free throws, or three if it's late and the shooter's team is behind. "

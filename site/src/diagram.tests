@@ -6,13 +6,13 @@ test "a last shot branches as worked out by hand" {
   tab = open_tab("/")
   tab.click("Our ball")
   tab.click(css("#square--2-2"))
-  expect tab.texts(css(".root > *")) == ["Down 2 · 0:02 · our ball", "11.7% to win"]
+  expect tab.texts(css(".root > *")) == ["Down 2 · 0:02 · our ball", "11.9% to win"]
   expect tab.texts(css(".level-1 > li > .node > :not(.fill)")) == [
-    "We take a quick two", "9.0%", "Costs us 2.7% of games",
-    "We take a quick three", "11.7%", "Our best choice",
+    "We take a quick two", "9.0%", "Costs us 2.9% of games",
+    "We take a quick three", "11.9%", "Our best choice",
   ]
-  expect tab.texts(css(".level-2 .odds")) == ["18.0%", "72.0%", "10.0%", "11.7%", "78.3%", "10.0%"]
-  expect tab.attribute(css(".best + ul > li:first-child"), "style") == "--weight: 0.117;"
+  expect tab.texts(css(".level-2 .odds")) == ["18.0%", "72.0%", "10.0%", "11.9%", "78.1%", "10.0%"]
+  expect tab.attribute(css(".best + ul > li:first-child"), "style") == "--weight: 0.1188;"
   expect tab.attribute(css(".best + ul > li:first-child .fill"), "style") == "width: 100%;"
   expect tab.texts(css(".level-2 b")) == ["50.0%", "0%", "0%", "100%", "0%", "0%"]
   expect tab.texts(css(".level-2 small"))[..4]
@@ -94,9 +94,9 @@ test "a game that's playing stops for Pause, a step back or a new situation" {
 test "a last free throw branches as worked out by hand" {
   tab = open_tab("/?game=1_1_line")
 
-  // A miss uses up the last second. A make (76%) leaves them a heave, and 90% × 6% of those win.
+  // A miss uses up the last second. A make (76%) leaves them a heave, and 90% × 6.6% of those win.
   expect tab.texts(css(".level-1 > li > .node > :not(.fill)")) == [
-    "We try to make it", "95.9%", "Costs us 4.1% of games",
+    "We try to make it", "95.5%", "Costs us 4.5% of games",
     "We miss on purpose", "100%", "Our best choice",
   ]
   expect tab.texts(css(".level-2 > li > .node small"))

@@ -91,19 +91,30 @@ fn run_clock(setup: Setup, from: Position) -> List<Outcome> {
   [outcome(from, :clock_run_down, sure, taken, :late_defense)]
 }
 
-fn shoot(setup: Setup, from: Position, basket: Event, usual_rate: Percent) -> List<Outcome> {
+fn shoot(setup: Setup, from: Position, basket: Event, rate: Percent) -> List<Outcome> {
   team = setup.team(from.ball)
   taken = setup.timing.shot
-  rate = hurried(usual_rate, from.seconds, taken)
   gets_shot = 100 - team.turnover
-  made = outcome(from, basket, gets_shot * rate * 100, taken, :defense)
   lost = outcome(from, :turnover, team.turnover * one_percent, taken, :defense)
+
+  // A hurried shot has no rebound. Its miss takes up what's lost to rounding, so the odds still add
+  // up to one.
+  if from.seconds < taken {
+    odds = hurried(gets_shot * rate * 100, from.seconds, taken)
+    missed = outcome(from, :missed, gets_shot * one_percent - odds, taken, :defense)
+    return [outcome(from, basket, odds, taken, :defense), missed, lost]
+  }
+
+  made = outcome(from, basket, gets_shot * rate * 100, taken, :defense)
   [made] + miss(from, gets_shot * (100 - rate), team.rebound, taken + setup.timing.rebound) + [lost]
 }
 
-// A shot that gets only part of the time that it needs keeps that part of its percentage.
-fn hurried(rate: Percent, seconds_left: Int, seconds_needed: Int) -> Percent {
-  if seconds_left >= seconds_needed { rate } else { rate * seconds_left / seconds_needed }
+// A shot that gets only part of the time that it needs keeps that part of its odds.
+fn hurried(odds: Odds, seconds_left: Int, seconds_needed: Int) -> Odds {
+  require 0 <= seconds_left < seconds_needed
+  claim 0 <= odds * seconds_left - result * seconds_needed < seconds_needed
+
+  odds * seconds_left / seconds_needed
 }
 
 fn free_throw(setup: Setup, from: Position, rate: Percent) -> List<Outcome> {

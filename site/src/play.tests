@@ -48,6 +48,14 @@ test "a shot with two of its five seconds keeps two fifths of its percentage" {
   ]
 }
 
+test "a shot with one of its seven seconds is rounded to a millionth, and its odds add up to one" {
+  slow = Setup { timing: Timing { shot: 7 } }
+
+  // 90% × 33% ÷ 7 is 42,428.57 millionths.
+  expect results(at(1, -3, :us, :offense), :shoot_three, setup: slow).map(it => (it.0, it.1))
+    == [(:made_three, 42_428), (:missed, 857_572), (:turnover, 100_000)]
+}
+
 test "a foul on a team that's behind may give it three shots" {
   expect results(at(20, 3, :them, :defense), :foul) == [
     (:fouled, 960_000, at(18, 3, :them, :two_free_throws)),

@@ -102,9 +102,22 @@ spec fn seconds_for(setup: Setup, from: Position, event: Event) -> Int {
   }
 }
 
-// Each event's odds are the product of three percentages. So that nothing is rounded, they're
-// counted in parts of a millionth, which has as many parts as a shot takes seconds.
+// A shot with part of the time that it needs keeps that part of its odds, and the rest go to the
+// miss. So that nothing is rounded, a millionth has as many parts as a shot takes seconds.
 spec fn exact_odds(setup: Setup, from: Position, choice: Choice, event: Event) -> Int {
+  (left, needed) = (from.seconds, setup.timing.shot)
+  usual = millionths(setup, from, choice, event)
+  if choice is not :shoot_two | :shoot_three or left >= needed { return usual * needed }
+  basket: Event = if choice == :shoot_two { :made_two } else { :made_three }
+  match event {
+    :made_two | :made_three => usual * left
+    :missed => usual * needed + millionths(setup, from, choice, basket) * (needed - left)
+    else => usual * needed
+  }
+}
+
+// With no hurry, each event's odds are the product of three percentages.
+spec fn millionths(setup: Setup, from: Position, choice: Choice, event: Event) -> Int {
   (offense, defense) = if from.ball == :us {
     (setup.us, setup.them)
   } else {
@@ -115,24 +128,22 @@ spec fn exact_odds(setup: Setup, from: Position, choice: Choice, event: Event) -
   is_free_throw = choice is :try_to_make | :miss_on_purpose
   shoots = if is_free_throw { 100 } else { 100 - offense.turnover }
   rebounds = if is_free_throw { offense.free_throw_rebound } else { offense.rebound }
-  parts = setup.timing.shot
   makes = match choice {
-    :shoot_two => offense.two * min(from.seconds, parts)
-    :shoot_three => offense.three * min(from.seconds, parts)
-    :try_to_make => offense.free_throw * parts
+    :shoot_two => offense.two
+    :shoot_three => offense.three
+    :try_to_make => offense.free_throw
     else => 0
   }
 
-  all = 100 * parts
   match event {
-    :no_foul | :clock_run_down => 100 * all * 100
-    :fouled => (100 - late) * all * 100
-    :fouled_on_three => late * all * 100
-    :turnover => offense.turnover * all * 100
+    :no_foul | :clock_run_down => 100 * 100 * 100
+    :fouled => (100 - late) * 100 * 100
+    :fouled_on_three => late * 100 * 100
+    :turnover => offense.turnover * 100 * 100
     :made_two | :made_three | :made_free_throw => shoots * makes * 100
-    :missed => shoots * (all - makes) * 100
-    :offensive_rebound => shoots * (all - makes) * rebounds
-    :defensive_rebound => shoots * (all - makes) * (100 - rebounds)
+    :missed => shoots * (100 - makes) * 100
+    :offensive_rebound => shoots * (100 - makes) * rebounds
+    :defensive_rebound => shoots * (100 - makes) * (100 - rebounds)
   }
 }
 

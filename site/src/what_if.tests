@@ -6,13 +6,13 @@ test "the trials for a last shot are those worked out by hand" {
   tab = open_tab("/?game=-2_2_ours")
   wait(1s)
 
-  // A hurried three wins 90% × 13% of games, and a hurried two 90% × 20% × 50%. Ten points more
+  // A hurried three wins 90% × 13.2% of games, and a hurried two 90% × 20% × 50%. Ten points more
   // on twos or in overtime still leaves the two short, at 10.8%.
   expect tab.texts(css("tbody tr:first-child td"))
-    == ["Our threes now 33%", "At 23% Quick two 9.0%", "At 43% Quick three 15.3%"]
+    == ["Our threes now 33%", "At 23% Quick two 9.0%", "At 43% Quick three 15.5%"]
   expect tab.texts(css(".changed")) == ["At 23% Quick two 9.0%"]
   expect tab.texts(css("tbody tr:nth-child(2) td"))
-    == ["Getting a shot now 5s", "At 4s Quick three 14.4%", "At 6s Quick three 9.9%"]
+    == ["Getting a shot now 5s", "At 4s Quick three 14.9%", "At 6s Quick three 9.9%"]
   expect tab.is_visible(
     "For 1 of the 19 numbers, a change below flips the call. Pick one to apply it."
   )
@@ -28,7 +28,7 @@ test "a trial can be applied, and the table is out of use until it has caught up
   expect tab.value("Our threes") == "23" and tab.texts(css(".verdict h2")) == ["Quick two"]
   expect tab.is_visible("Working it out…") and tab.is_disabled(css(".changed"))
   wait(1s)
-  expect tab.texts(css(".changed")).has("At 33% Quick three 11.7%")
+  expect tab.texts(css(".changed")).has("At 33% Quick three 11.9%")
 }
 
 test "a number isn't tried past its limit" {
