@@ -208,3 +208,26 @@ test "a hurried three keeps its fraction, whether or not it comes out even" {
   expect tab.texts(css(".verdict h2")) == ["Quick three"]
   expect tab.is_visible("The call · we win 2.1%")
 }
+
+test "a foul that gains them next to nothing doesn't hide the one shot that could win" {
+  tab = open_tab("/?game=-12_38_ours&numbers=42_32_79_40_24_16_4_53_33_76_39_5_9_0_5_4_0_24_50")
+  expect tab.texts(css(".verdict h2")) == ["Quick three"]
+  expect tab.is_visible("The call · we win <0.1%")
+  expect not tab.has_text(css(".reason"), "foul")
+}
+
+test "a foul is expected once it costs us 0.05 percentage points" {
+  // It costs 0.043 points here.
+  tab = open_tab("/?game=7_29_ours")
+  expect tab.texts(css(".verdict h2, .verdict .best b")) == ["Run down the clock", "100%"]
+  expect tab.is_visible("The call · we win >99.9%")
+
+  // With a second more, it costs 0.053.
+  tab.click("One second more")
+  expect tab.texts(css(".verdict h2, .reason"))
+    == ["Expect a foul", "Their best move is to foul at once. If they let us play instead:"]
+  expect tab.is_visible("The call · we win 99.9%")
+  expect tab.count(css("#square-7-29.fouled")) == 0 and tab.count(css("#square-7-30.fouled")) == 1
+  expect tab.attribute(css("#square-7-29"), "aria-label")
+    == "Up 7, 0:29: Run down the clock. We win >99.9%."
+}

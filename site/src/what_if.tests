@@ -72,3 +72,13 @@ test "a trial has the color of its own call" {
   wait(1s)
   expect tab.texts(css(".result.fouled b")) == ["Expect a foul"]
 }
+
+test "a foul that gains them next to nothing doesn't flip the call" {
+  set_time_limit(120s)
+  tab = open_tab("/?game=-12_60_ours")
+  wait(1s)
+  expect tab.texts(css(".verdict h2")) == ["Quick three"]
+  expect tab.is_visible("The call holds through each of these changes. Pick one to apply it.")
+  tab.click("Show all 19")
+  expect not tab.has_text(css("tbody"), "Expect a foul") and tab.count(css(".result.fouled")) == 0
+}
