@@ -47,12 +47,17 @@ pub fn advise(solution: Solution, situation: Situation) -> Advice {
     it.choice != result.best.choice and (result.best.chance - it.chance) * 10_000 < 5 * certain
   }
 
-  // We expect a foul just when the ball is ours, and a foul leaves us less than our best play.
+  // We expect a foul just when the ball is ours, they have time to foul, and a foul leaves us at
+  // least 0.05 percentage points less than our best play.
   spec their_move = Position { ..here, phase: :defense }
   spec if_fouled = true_chance_after(setup, their_move, :foul)
   spec can_foul = situation.turn == :ours and their_move.choices(setup.timing).has(:foul)
-  claim result.expects_foul() == (can_foul and if_fouled < result.best.chance)
-  claim result.chance() == if result.expects_foul() { if_fouled } else { result.best.chance }
+  claim result.expects_foul()
+    == (can_foul and (result.best.chance - if_fouled) * 10_000 >= 5 * certain)
+
+  // The chance that we announce allows for that foul, however little it gains them.
+  claim result.chance()
+    == if can_foul { min(if_fouled, result.best.chance) } else { result.best.chance }
 
   // While the leader can outlast the game clock, we're never told to risk our lead on a shot, or
   // given any hope of getting the ball back without a foul.

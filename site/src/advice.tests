@@ -44,7 +44,8 @@ fn expect_same_advice(advice: Advice, edit plain: Plain, situation: Situation) {
   }
 
   expect is_close(advice.chance(), announced)
-  if best.chance - announced > rounding { expect advice.expects_foul() }
+  foul_cost = best.chance - announced
+  if (foul_cost - 0.0005).abs() > rounding { expect advice.expects_foul() == (foul_cost >= 0.0005) }
 }
 
 test "the chances, the gap and the call agree with the plain model, whatever the rates" (

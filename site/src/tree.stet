@@ -55,9 +55,9 @@ pub fn root(solution: Solution, situation: Situation) -> Fork {
 
   spec advice = advise(solution, situation)
   spec here = situation.position()
-  claim result == Fork {
-    position: if advice.expects_foul() { Position { ..here, phase: :defense } } else { here },
-  }
+  spec foul_helps_them = advice.chance() < advice.best.chance
+  claim result
+    == Fork { position: if foul_helps_them { Position { ..here, phase: :defense } } else { here } }
 
   claim worth(solution.setup, result) == advice.chance()
 
