@@ -118,7 +118,8 @@ pub fn opening(situation: Situation) -> Position {
 
 pub fn Advice.chance(self) -> Chance { @fouled_first else @best.chance }
 
-pub fn Advice.expects_foul(self) -> Bool { @fouled_first is not none }
+// A foul that gains them next to nothing isn't worth giving up our own call for.
+pub fn Advice.expects_foul(self) -> Bool { @best.chance - @chance() >= smallest_edge }
 
 // How much the best choice gains over the next.
 pub fn Advice.edge(self) -> Chance {

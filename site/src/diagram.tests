@@ -64,6 +64,13 @@ test "the tree begins with their foul, if that's their best move" {
   expect tab.texts(css(".root b, .level-1 > li > .best b")) == ["96.9% to win", "96.9%"]
 }
 
+test "the tree begins with their foul, even if it gains too little to be the call" {
+  tab = open_tab("/?game=7_29_ours")
+  expect tab.texts(css(".root b")) == [">99.9% to win"]
+  expect tab.texts(css(".level-1 > li > .best > :not(.fill)"))
+    == ["They foul", ">99.9%", "Their best choice"]
+}
+
 test "a game is played out to the buzzer by the best choices, and can be played again" {
   tab = open_tab("/")
   tab.click("Our ball")

@@ -47,7 +47,8 @@ pub spec fn fork_at(setup: Setup, position: Position) -> Fork {
   }
 }
 
-// The tree begins with our choice, unless their best move is to foul before we can make it.
+// The tree begins with our choice, unless their best move is to foul before we can make it,
+// however little that gains them.
 pub fn root(solution: Solution, situation: Situation) -> Fork {
   require situation.seconds <= solution.seconds
   claim never panics
@@ -61,7 +62,7 @@ pub fn root(solution: Solution, situation: Situation) -> Fork {
 
   claim worth(solution.setup, result) == advice.chance()
 
-  is_fouled = advise(solution, situation).expects_foul()
+  is_fouled = advise(solution, situation).fouled_first is not none
   Fork { position: if is_fouled { opening(situation) } else { situation.position() } }
 }
 
