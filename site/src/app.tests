@@ -216,11 +216,14 @@ test "a foul that gains them next to nothing doesn't hide the one shot that coul
   expect not tab.has_text(css(".reason"), "foul")
 }
 
+const may_foul = "They may foul first, which costs us less than 0.05 percentage points."
+
 test "a foul is expected once it costs us 0.05 percentage points" {
   // It costs 0.043 points here.
   tab = open_tab("/?game=7_29_ours")
   expect tab.texts(css(".verdict h2, .verdict .best b")) == ["Run down the clock", "100%"]
   expect tab.is_visible("The call · we win >99.9%")
+  expect tab.texts(css(".reason")) == ["It beats “Quick two” by 0.1 percentage points. {may_foul}"]
 
   // With a second more, it costs 0.053.
   tab.click("One second more")
@@ -230,4 +233,29 @@ test "a foul is expected once it costs us 0.05 percentage points" {
   expect tab.count(css("#square-7-29.fouled")) == 0 and tab.count(css("#square-7-30.fouled")) == 1
   expect tab.attribute(css("#square-7-29"), "aria-label")
     == "Up 7, 0:29: Run down the clock. We win >99.9%."
+}
+
+test "a small foul is mentioned by how the two figures read, and not by its size" {
+  // A foul takes 0.354% down to 0.338%.
+  tab = open_tab("/?game=-7_27_ours")
+  expect tab.texts(css(".verdict .eyebrow, .verdict .best b")) == ["The call · we win 0.3%", "0.4%"]
+  expect tab.texts(css(".reason")) == ["It beats “Quick two” by 0.2 percentage points. {may_foul}"]
+
+  // It takes 0.894% down to 0.853%.
+  tab.visit("/?game=-6_24_ours")
+  expect tab.texts(css(".verdict .eyebrow, .verdict .best b")) == ["The call · we win 0.9%", "0.9%"]
+  expect tab.texts(css(".reason")) == ["It beats “Quick two” by 0.5 percentage points."]
+}
+
+test "our shot is named even if a small foul would take away its whole chance" {
+  tab = open_tab("/?game=-3_3_ours")
+  tab.type("Our threes", "1")
+  tab.type("Our turnovers", "90")
+  tab.type("Their late fouls", "0")
+
+  // The three wins 10% × 0.6% × 50% of games, or 0.03%. Two free throws can't win any.
+  expect tab.texts(css(".verdict .eyebrow, .verdict h2, .verdict .best b"))
+    == ["The call · we win 0%", "Quick three", "<0.1%"]
+  expect tab.texts(css(".reason"))
+    == ["It's a toss-up: “Quick two” is as good, or nearly. {may_foul}"]
 }

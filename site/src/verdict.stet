@@ -13,7 +13,7 @@ pub view Verdict() {
     <div role="status">
       <p class="eyebrow">"The call · we win {words.percent(@advice.chance())}"</p>
       <h2 class.fouled={@advice.expects_foul()}>{words.call(@advice, @phase)}</h2>
-      <p class="reason">{reason(@advice, @phase)}</p>
+      <p class="reason">"{reason(@advice, @phase)}{foul_note(@advice)}"</p>
     </div>
     <ul>
       for option in @advice.options key option.choice {
@@ -44,4 +44,11 @@ fn reason(advice: Advice, phase: Phase) -> Text {
   name = words.choice(other.choice, phase)
   if advice.is_toss_up() { return "It's a toss-up: “{name}” is as good, or nearly." }
   "It beats “{name}” by {words.points(advice.edge())} percentage points."
+}
+
+// A foul that costs too little to be the call can still change how the announced chance reads.
+fn foul_note(advice: Advice) -> Str {
+  reads_the_same = words.percent(advice.chance()) == words.percent(advice.best.chance)
+  if reads_the_same or advice.expects_foul() { return "" }
+  " They may foul first, which costs us less than 0.05 percentage points."
 }
