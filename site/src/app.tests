@@ -259,3 +259,11 @@ test "our shot is named even if a small foul would take away its whole chance" {
   expect tab.texts(css(".reason"))
     == ["It's a toss-up: “Quick two” is as good, or nearly. {may_foul}"]
 }
+
+test "a lost game is called lost, whoever has the ball" {
+  game = each("-5_7_ours", "-12_5_theirs", "-8_1_line")
+  tab = open_tab("/?game={game}")
+  expect tab.texts(css(".verdict h2, .reason"))
+    == ["Nothing wins", "Nothing wins from here, so the choice makes no difference."]
+  expect tab.is_visible("The call · we win 0%")
+}

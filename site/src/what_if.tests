@@ -82,3 +82,13 @@ test "a foul that gains them next to nothing doesn't flip the call" {
   tab.click("Show all 19")
   expect not tab.has_text(css("tbody"), "Expect a foul") and tab.count(css(".result.fouled")) == 0
 }
+
+test "a trial says that nothing wins, unless its change gives a choice some chance" {
+  tab = open_tab("/?game=-1_3_theirs")
+  wait(1s)
+  tab.click("Show all 19")
+
+  // They use up the last second by missing on purpose, unless the foul or the rebound is quicker.
+  expect tab.texts(css(".changed b")) == ["Foul", "Foul"]
+  expect tab.texts(css(".result:not(.changed) b")) == List.filled(36, "Nothing wins")
+}
