@@ -16,6 +16,9 @@ pub data Advice {
   fouled_first: Chance?,
 } where (runner_up else best).chance <= best.chance
 
+// What a coach acts on, in the call and in the table's cells.
+pub type Headline = choose(Choice) | expect_foul | nothing_wins
+
 pub fn advise(solution: Solution, situation: Situation) -> Advice {
   require situation.seconds <= solution.seconds
   spec setup = solution.setup
@@ -58,6 +61,21 @@ pub fn advise(solution: Solution, situation: Situation) -> Advice {
   // The chance that we announce allows for that foul, however little it gains them.
   claim result.chance()
     == if can_foul { min(if_fouled, result.best.chance) } else { result.best.chance }
+
+  // The headline says that nothing wins just when no choice has any chance.
+  spec choices = here.choices(setup.timing)
+  claim (result.headline() == :nothing_wins)
+    == every choice in choices { true_chance_after(setup, here, choice) == 0 }
+  claim (result.headline() == :expect_foul) == result.expects_foul()
+  claim if result.headline() is :choose(named) { named == result.best.choice }
+
+  // The harm would be to send a coach to a choice that can't win, or past a better one.
+  claim if result.headline() is :choose(named) {
+    chance = true_chance_after(setup, here, named)
+    choices.has(named)
+      and chance > 0
+      and every other in choices { true_chance_after(setup, here, other) <= chance }
+  }
 
   // While the leader can outlast the game clock, we're never told to risk our lead on a shot, or
   // given any hope of getting the ball back without a foul.
@@ -120,6 +138,10 @@ pub fn Advice.chance(self) -> Chance { @fouled_first else @best.chance }
 
 // A foul that gains them next to nothing isn't worth giving up our own call for.
 pub fn Advice.expects_foul(self) -> Bool { @best.chance - @chance() >= smallest_edge }
+
+pub fn Advice.headline(self) -> Headline {
+  if @expects_foul() { :expect_foul } else { :choose(@best.choice) }
+}
 
 // How much the best choice gains over the next.
 pub fn Advice.edge(self) -> Chance {

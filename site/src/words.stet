@@ -34,7 +34,11 @@ pub fn points(chance: Chance) -> Text { "{tenths(chance) / 10}.{tenths(chance) %
 fn tenths(chance: Chance) -> Int { (chance + certain / 2000) / (certain / 1000) }
 
 pub fn call(advice: Advice, phase: Phase) -> Str {
-  if advice.expects_foul() { "Expect a foul" } else { choice(advice.best.choice, phase) }
+  match advice.headline() {
+    :choose(chosen) => choice(chosen, phase)
+    :expect_foul => "Expect a foul"
+    :nothing_wins => "Nothing wins"
+  }
 }
 
 pub table choice(chosen: Choice, phase: Phase) -> Str {
