@@ -66,8 +66,6 @@ pub fn advise(solution: Solution, situation: Situation) -> Advice {
   spec choices = here.choices(setup.timing)
   claim (result.headline() == :nothing_wins)
     == every choice in choices { true_chance_after(setup, here, choice) == 0 }
-  claim (result.headline() == :expect_foul) == result.expects_foul()
-  claim if result.headline() is :choose(named) { named == result.best.choice }
 
   // The harm would be to send a coach to a choice that can't win, or past a better one.
   claim if result.headline() is :choose(named) {
@@ -140,6 +138,10 @@ pub fn Advice.chance(self) -> Chance { @fouled_first else @best.chance }
 pub fn Advice.expects_foul(self) -> Bool { @best.chance - @chance() >= smallest_edge }
 
 pub fn Advice.headline(self) -> Headline {
+  claim (result == :expect_foul) == @expects_foul()
+  claim if result is :choose(named) { named == @best.choice }
+
+  if @best.chance == 0 { return :nothing_wins }
   if @expects_foul() { :expect_foul } else { :choose(@best.choice) }
 }
 

@@ -265,5 +265,5 @@ test "a lost game is called lost, whoever has the ball" {
   tab = open_tab("/?game={game}")
   expect tab.texts(css(".verdict h2, .reason"))
     == ["Nothing wins", "Nothing wins from here, so the choice makes no difference."]
-  expect tab.is_visible("The call · we win 0%")
+  expect tab.is_visible("The call · we win 0%") and tab.count(css("h2.lost")) == 1
 }

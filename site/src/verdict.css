@@ -13,6 +13,7 @@ h2 {
 }
 
 h2.fouled { color: var(--foul); }
+h2.lost { color: #c3cad8; }
 
 /* There's always room for three choices, so that the page doesn't jump as the clock changes. */
 ul { display: grid; grid-template: repeat(3, 1.6rem) / auto 1fr 3.8rem; column-gap: 0.75rem; list-style: none; }

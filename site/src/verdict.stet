@@ -12,7 +12,9 @@ pub view Verdict() {
   <section class="verdict choice-{@advice.best.choice.name}" aria-label="The call">
     <div role="status">
       <p class="eyebrow">"The call · we win {words.percent(@advice.chance())}"</p>
-      <h2 class.fouled={@advice.expects_foul()}>{words.call(@advice, @phase)}</h2>
+      <h2 class.fouled={@advice.expects_foul()} class.lost={@advice.headline() == :nothing_wins}>
+        {words.call(@advice, @phase)}
+      </h2>
       <p class="reason">"{reason(@advice, @phase)}{foul_note(@advice)}"</p>
     </div>
     <ul>
@@ -36,7 +38,7 @@ fn reason(advice: Advice, phase: Phase) -> Text {
     return "Their best move is to foul at once. If they let us play instead:"
   }
 
-  if advice.best.chance == 0 {
+  if advice.headline() == :nothing_wins {
     return "Nothing wins from here, so the choice makes no difference."
   }
 

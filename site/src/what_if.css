@@ -24,4 +24,5 @@
 .result:hover { box-shadow: 0 0 0 2px #ffb52e; }
 .changed { background: color-mix(in oklab, var(--choice) 24%, var(--card)); }
 .fouled { --choice: var(--foul); }
+.lost { --choice: var(--muted-foreground); }
 .changed b { font-weight: 700; }

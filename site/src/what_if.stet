@@ -91,6 +91,7 @@ view Result(input: Input, trial: Trial?, situation: Situation) {
     <button
       class="plain result choice-{tried.advice.best.choice.name}"
       class.fouled={tried.advice.expects_foul()}
+      class.lost={tried.advice.headline() == :nothing_wins}
       class.changed={tried.changes_call}
       disabled={not @is_current}
       on.click={analysis.enter(input, tried.value)}

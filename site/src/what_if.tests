@@ -91,4 +91,20 @@ test "a trial says that nothing wins, unless its change gives a choice some chan
   // They use up the last second by missing on purpose, unless the foul or the rebound is quicker.
   expect tab.texts(css(".changed b")) == ["Foul", "Foul"]
   expect tab.texts(css(".result:not(.changed) b")) == List.filled(36, "Nothing wins")
+  expect tab.count(css(".result.lost")) == 36
+}
+
+test "a trial that takes away our last chance is marked only if there's no longer time to foul" {
+  tab = open_tab("/?game=-1_4_theirs")
+  wait(1s)
+  expect tab.texts(css(".verdict h2:not(.lost)")) == ["Foul"]
+
+  // With a slower rebound or foul nothing wins, so keeping to the call costs nothing.
+  expect tab.texts(css(".result.lost")) == ["At 2s Nothing wins 0%", "At 3s Nothing wins 0%"]
+  expect tab.count(css(".changed")) == 0
+
+  tab.type("Clock", "3")
+  tab.type("Rebounding", "0")
+  wait(1s)
+  expect tab.texts(css(".changed")) == ["At 3s Nothing wins 0%"]
 }
