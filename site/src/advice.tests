@@ -3,7 +3,7 @@ import ./setup { Setup }
 import ./situation { Turn, max_margin }
 import ./solver { solve }
 
-// Rounding down at each step costs a few billionths in all.
+// Rounding down at each step costs a few billionths in all, and a hurried shot under a millionth.
 const rounding = 1e-6
 
 fn is_close(chance: Chance, expected: F64) -> Bool {

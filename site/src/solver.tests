@@ -4,7 +4,7 @@ import ./setup { Team, Timing }
 type ShortClock = Int where 1 <= it <= 6
 type LongClock = Int where 7 <= it <= 60
 
-// Rounding down at each step costs a few billionths in all.
+// Rounding down at each step costs a few billionths in all, and a hurried shot under a millionth.
 fn is_close(chance: Chance, expected: F64) -> Bool { (F64(chance) / 1e9 - expected).abs() < 1e-6 }
 
 // The plain model's chances are those of the team with the ball.
