@@ -174,6 +174,7 @@ fn by_choice(solution: Solution, from: Position) -> List<Branch> {
 fn by_luck(solution: Solution, from: Position, choice: Choice) -> List<Branch> {
   require from.choices(solution.setup.timing).has(choice)
   spec setup = solution.setup
+  claim result.sum(it => it.odds) == sure
   claim average(result.sum(it => it.odds * it.chance)) == true_chance_after(setup, from, choice)
 
   proof weighted_sum_is_a_sum(setup, from, outcomes(setup, from, choice))
