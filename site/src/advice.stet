@@ -1,6 +1,7 @@
 // What the page tells a coach about a situation.
 import ./model { Chance, certain, defending_hands_over, true_chance, true_chance_after }
 import ./position { Choice, Position }
+import ./setup { Timing }
 import ./situation { Situation }
 import ./solver { Option, Solution }
 
@@ -20,9 +21,9 @@ pub data Advice {
 pub type Headline = choose(Choice) | expect_foul | nothing_wins
 
 pub fn advise(solution: Solution, situation: Situation) -> Advice {
-  require situation.seconds <= solution.seconds
+  require situation.is_in(solution.scope)
   spec setup = solution.setup
-  spec here = situation.position()
+  spec here = situation.position(setup.timing)
   claim result.options.map(it => it.choice) == here.choices(setup.timing)
   claim every it in result.options { it.chance == true_chance_after(setup, here, it.choice) }
   claim result.options.has(result.best) and result.best.chance == true_chance(setup, here)
@@ -77,7 +78,7 @@ pub fn advise(solution: Solution, situation: Situation) -> Advice {
 
   // While the leader can outlast the game clock, we're never told to risk our lead on a shot, or
   // given any hope of getting the ball back without a foul.
-  spec can_outlast = situation.seconds <= setup.timing.shot_clock
+  spec can_outlast = situation.seconds <= setup.timing.counted(situation.shot_clock)
   claim if can_outlast and situation.turn == :ours and situation.margin > 0 {
     result.best == Option { choice: :run_clock, chance: certain }
   }
@@ -87,7 +88,7 @@ pub fn advise(solution: Solution, situation: Situation) -> Advice {
   }
 
   // The chance that we announce never counts on them passing up a foul that would help them.
-  claim result.chance() == true_chance(setup, opening(situation))
+  claim result.chance() == true_chance(setup, opening(situation, setup.timing))
   claim never panics
 
   // Defending leads straight to their choice, where holding the ball leaves us nothing.
@@ -113,11 +114,12 @@ pub fn advise(solution: Solution, situation: Situation) -> Advice {
       and move.chance <= true_chance(setup, here)
   }
 
-  position = situation.position()
+  timing = solution.setup.timing
+  position = situation.position(timing)
   options = solution.options(position)
   best = solution.best(position) else panic("a situation is never over")
   runner_up = options.filter(it => it.choice != best.choice).max_by(it => it.chance)
-  chance = solution.chance(opening(situation))
+  chance = solution.chance(opening(situation, timing))
   Advice {
     options,
     best,
@@ -127,8 +129,8 @@ pub fn advise(solution: Solution, situation: Situation) -> Advice {
 }
 
 // When the ball is ours, they get the chance to foul before we choose anything.
-pub fn opening(situation: Situation) -> Position {
-  position = situation.position()
+pub fn opening(situation: Situation, timing: Timing) -> Position {
+  position = situation.position(timing)
   if situation.turn == :ours { Position { ..position, phase: :defense } } else { position }
 }
 

@@ -4,6 +4,7 @@ import ./advice { advise }
 import ./input { Input }
 import ./link
 import ./position { max_seconds }
+import ./scope { Scope }
 import ./setup { Setup }
 import ./situation { Situation }
 import ./solver { solve }
@@ -12,7 +13,8 @@ pub var situation = link.read_situation(router.query("game") else "") else Situa
 pub var setup = link.read_setup(router.query("numbers") else "") else Setup {}
 
 // The whole minute is solved at once, so a new score or clock needs only a lookup.
-pub live solution = solve(@setup, max_seconds)
+live scope = Scope { ..@situation.scope(), seconds: max_seconds }
+pub live solution = solve(@setup, @scope)
 pub live advice = advise(@solution, @situation)
 
 pub fn ask(situation: Situation) { @situation = situation }

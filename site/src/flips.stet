@@ -28,33 +28,39 @@ pub fn Cell.flips_from(self, neighbor: Cell) -> Bool {
   @call() is some(mine) and neighbor.call() is some(other) and mine != other
 }
 
-// One margin's cells, from the last second backward.
+// One margin's cells, from the last second backward. All have the shot clock that was solved for.
 pub fn row(solution: Solution, turn: Turn, margin: Lead, seconds: TimeLeft) -> List<Cell> {
-  require seconds <= solution.seconds
+  require seconds <= solution.scope.seconds
+  spec scope = solution.scope
   claim result.size == seconds
   claim every i, cell in result {
-    cell.situation == Situation { margin, seconds: i + 1, turn }
-      and cell.advice.best.chance == true_chance(solution.setup, cell.situation.position())
+    cell.situation == Situation { margin, seconds: i + 1, turn, shot_clock: scope.shot_clock }
+      and cell.advice.best.chance
+        == true_chance(solution.setup, cell.situation.position(solution.setup.timing))
   }
 
   // A square has the very advice that picking it would give.
   claim every cell in result { cell.advice == advise(solution, cell.situation) }
 
   List.filled_by(seconds, i => {
-    situation = Situation { margin, seconds: i + 1, turn }
+    situation = Situation { margin, seconds: i + 1, turn, shot_clock: solution.scope.shot_clock }
     Cell { situation, advice: advise(solution, situation) }
   })
 }
 
 // The rows go from the largest lead down to the largest deficit.
 pub fn rows(solution: Solution, turn: Turn, zoom: Zoom) -> List<List<Cell>> {
-  require zoom.seconds <= solution.seconds
+  require zoom.seconds <= solution.scope.seconds
   claim never panics
   claim result.size == 2 * zoom.margin + 1
   claim every i, cells in result {
     cells.size == zoom.seconds and every j, cell in cells {
-      cell.situation == Situation { margin: zoom.margin - i, seconds: j + 1, turn }
-        and cell.advice == advise(solution, cell.situation)
+      cell.situation == Situation {
+        margin: zoom.margin - i,
+        seconds: j + 1,
+        turn,
+        shot_clock: solution.scope.shot_clock,
+      } and cell.advice == advise(solution, cell.situation)
     }
   }
 

@@ -1,5 +1,6 @@
 import test_tabs { css, open_tab }
 import ./advice { Advice, advise }
+import ./scope { Scope }
 import ./setup { Setup }
 import ./situation { Turn }
 import ./solver { solve }
@@ -107,7 +108,7 @@ test "every square has the color, the depth and the lines that its advice calls 
   set_time_limit(120s)
   whose = each(Turn.theirs, Turn.ours, Turn.line)
   tab = open_tab("/?game=0_9_{whose.name}")
-  solution = solve(Setup {}, 30)
+  solution = solve(Setup {}, Scope { seconds: 30 })
   for margin in -6..=6 {
     for seconds in 1..=30 {
       here = Situation { margin, seconds, turn: whose }

@@ -1,17 +1,33 @@
 // Writes an analysis as the parts of a link, and reads it back.
 import ./input { Input, all_inputs }
-import ./setup { Setup, Team, Timing }
+import ./setup { Setup, ShotClockLeft, Team, Timing }
 import ./situation { Lead, Situation, TimeLeft, Turn }
 
-// Such as "3_20_theirs".
+// Such as "3_20_theirs_full", or "3_20_theirs_8" with eight seconds on the shot clock.
 pub fn write_situation(situation: Situation) -> Text {
-  "{situation.margin}_{situation.seconds}_{situation.turn.name}"
+  shot_clock = if situation.shot_clock is some(left) { "{left}" } else { "full" }
+  "{situation.margin}_{situation.seconds}_{situation.turn.name}_{shot_clock}"
 }
 
 pub fn read_situation(text: Str) -> Situation? {
   claim never panics
 
-  [margin, seconds, turn] = text.split('_').list() else return none
+  match text.split('_').list() {
+    // Older links stop after the turn.
+    [margin, seconds, turn] => read_game(margin, seconds, turn)
+    [margin, seconds, turn, shot_clock] => Situation {
+      ..try read_game(margin, seconds, turn),
+      shot_clock: if shot_clock == "full" {
+        none
+      } else {
+        try ShotClockLeft.of(try shot_clock.to_int())
+      },
+    }
+    else => none
+  }
+}
+
+fn read_game(margin: Str, seconds: Str, turn: Str) -> Situation? {
   Situation {
     margin: try Lead.of(try margin.to_int()),
     seconds: try TimeLeft.of(try seconds.to_int()),

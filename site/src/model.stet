@@ -59,6 +59,7 @@ pub spec fn weighted_sum(setup: Setup, position: Position, branches: [Outcome]) 
 // Defending takes no time and no luck, so it's worth what the offense then makes of the ball.
 pub proof fn defending_hands_over(setup: Setup, position: Position) {
   require position.phase == :defense and not position.is_over()
+  require position.shot_clock is not some(left) or left < position.seconds
 
   spec defended = Position { ..position, phase: :offense }
   claim true_chance_after(setup, position, :defend) == true_chance(setup, defended)
@@ -70,7 +71,7 @@ pub proof fn defending_hands_over(setup: Setup, position: Position) {
 
 // Holding the ball leads straight to the buzzer, with the same score.
 pub proof fn holding_wins(setup: Setup, position: Position) {
-  require position.can_hold_ball(setup.timing) and not position.is_over()
+  require position.can_hold_ball() and not position.is_over()
   claim true_chance_after(setup, position, :run_clock)
     == if position.ball == :us { certain } else { 0 }
 }

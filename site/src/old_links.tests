@@ -4,12 +4,14 @@
 import ./advice { advise }
 import ./link { read_setup, read_situation }
 import ./position { max_seconds }
+import ./scope { Scope }
 import ./solver { solve }
 import ./words
 
 // Sums up the call and every chance, to the billionth, for each game that such a link could name.
 fn fingerprint(numbers: Str) -> Int {
-  solution = solve(read_setup(numbers) else panic("the numbers are refused"), max_seconds)
+  setup = read_setup(numbers) else panic("the numbers are refused")
+  solution = solve(setup, Scope { seconds: max_seconds })
   var sum = 0
   for turn in ["theirs", "ours", "line"] {
     for margin in -12..=12 {

@@ -3,122 +3,126 @@
 import ./position { Choice }
 import ./setup { Setup, Team }
 
-pub type Plain { setup: Setup, safe_lead: Int?, known: Map<(Int, Int, Bool), F64> = Map() }
+pub type Plain { setup: Setup, safe_lead: Int?, known: Map<Moment, F64> = Map() }
 
 pub fn Plain.new(setup: Setup, safe_lead: Int? = none) -> Plain { Plain { setup, safe_lead } }
 
-// Each method gives the winning chance of the team with the ball, which is ahead by `lead`. Those
-// that return a list give it for each choice.
+// The game as the team with the ball sees it. Here the shot clock is never switched off.
+pub data Moment { left: Int, shot_clock: Int, lead: Int, is_us: Bool }
+
+// Each method gives the winning chance of the team with the ball. Those that return a list give it
+// for each choice.
 pub data Weighed { choice: Choice, chance: F64 }
 
-pub fn Plain.possession(edit self, left: Int, lead: Int, is_us: Bool) -> F64 {
-  if left <= 0 or @is_settled(lead) { return @buzzer(lead, is_us) }
-  if @known.get((left, lead, is_us)) is some(chance) { return chance }
+pub fn Plain.possession(edit self, now: Moment) -> F64 {
+  if now.left <= 0 or @is_settled(now.lead) { return @buzzer(now) }
+  if @known.get(now) is some(chance) { return chance }
 
-  chance = lowest(@early_defenses(left, lead, is_us))
-  @known[(left, lead, is_us)] = chance
+  chance = lowest(@early_defenses(now))
+  @known[now] = chance
   chance
 }
 
-pub fn Plain.early_defenses(edit self, left: Int, lead: Int, is_us: Bool) -> List<Weighed> {
-  if_defended = @defended(left, lead, is_us)
-  @defenses(if_defended, left, lead, is_us)
+pub fn Plain.early_defenses(edit self, now: Moment) -> List<Weighed> {
+  if_defended = @defended(now)
+  @defenses(if_defended, now)
 }
 
-pub fn Plain.late_defenses(edit self, left: Int, lead: Int, is_us: Bool) -> List<Weighed> {
-  if_defended = highest(@shots(left, lead, is_us))
-  @defenses(if_defended, left, lead, is_us)
+pub fn Plain.late_defenses(edit self, now: Moment) -> List<Weighed> {
+  if_defended = highest(@shots(now))
+  @defenses(if_defended, now)
 }
 
-pub fn Plain.defended(edit self, left: Int, lead: Int, is_us: Bool) -> F64 {
-  highest(@offenses(left, lead, is_us))
-}
+pub fn Plain.defended(edit self, now: Moment) -> F64 { highest(@offenses(now)) }
 
-pub fn Plain.offenses(edit self, left: Int, lead: Int, is_us: Bool) -> List<Weighed> {
-  quick_shots = @shots(left, lead, is_us)
+pub fn Plain.offenses(edit self, now: Moment) -> List<Weighed> {
+  quick_shots = @shots(now)
 
   // A leader dribbles out the game, unless the shot clock ends first.
-  if lead > 0 and left <= @setup.timing.shot_clock {
+  if now.lead > 0 and now.left <= now.shot_clock {
     return [Weighed { choice: :run_clock, chance: 1.0 }] + quick_shots
   }
 
-  if left <= @setup.timing.shot { return quick_shots }
-  late = max(left - @setup.timing.shot_clock, 0) + @setup.timing.shot
-  [Weighed { choice: :run_clock, chance: lowest(@late_defenses(late, lead, is_us)) }] + quick_shots
+  spare = min(now.left, now.shot_clock) - @setup.timing.shot
+  if spare <= 0 { return quick_shots }
+  [Weighed { choice: :run_clock, chance: lowest(@late_defenses(now.after(spare))) }] + quick_shots
 }
 
-fn Plain.defenses(edit self, if_defended: F64, left: Int, lead: Int, is_us: Bool) -> List<Weighed> {
+fn Plain.defenses(edit self, if_defended: F64, now: Moment) -> List<Weighed> {
   defend = Weighed { choice: :defend, chance: if_defended }
-  after = left - min(@setup.timing.foul, @setup.timing.shot)
-  if after <= 0 { return [defend] }
-  late = if lead < 0 { share(@rates(not is_us).late_foul) } else { 0.0 }
-  three_shots = @line(3, after, lead, is_us)
-  two_shots = @line(2, after, lead, is_us)
+  fouled = now.after(min(@setup.timing.foul, @setup.timing.shot))
+  if fouled.left <= 0 or fouled.shot_clock < 0 { return [defend] }
+  late = if now.lead < 0 { share(@rates(not now.is_us).late_foul) } else { 0.0 }
+  three_shots = @line(3, fouled)
+  two_shots = @line(2, fouled)
   [defend, Weighed { choice: :foul, chance: late * three_shots + (1.0 - late) * two_shots }]
 }
 
-pub fn Plain.shots(edit self, left: Int, lead: Int, is_us: Bool) -> List<Weighed> {
-  two = Weighed { choice: :shoot_two, chance: @shot(2, left, lead, is_us) }
-  [two, Weighed { choice: :shoot_three, chance: @shot(3, left, lead, is_us) }]
+pub fn Plain.shots(edit self, now: Moment) -> List<Weighed> {
+  two = Weighed { choice: :shoot_two, chance: @shot(2, now) }
+  [two, Weighed { choice: :shoot_three, chance: @shot(3, now) }]
 }
 
-fn Plain.shot(edit self, points: Int, left: Int, lead: Int, is_us: Bool) -> F64 {
-  team = @rates(is_us)
+fn Plain.shot(edit self, points: Int, now: Moment) -> F64 {
+  team = @rates(now.is_us)
   needed = @setup.timing.shot
+  available = min(needed, min(now.left, now.shot_clock))
   usual = if points == 2 { team.two } else { team.three }
-  makes = share(usual) * F64(min(left, needed)) / F64(needed)
-  made = @give_up(left - needed, lead + points, is_us)
-  missed = @rebound(team.rebound, left - needed, lead, is_us)
-  lost = @give_up(left - needed, lead, is_us)
+  makes = share(usual) * F64(available) / F64(needed)
+  released = now.after(available)
+  made = @give_up(released.scoring(points))
+  missed = @rebound(team.rebound, released)
+  lost = @give_up(released)
   loses = share(team.turnover)
   loses * lost + (1.0 - loses) * (makes * made + (1.0 - makes) * missed)
 }
 
-pub fn Plain.line(edit self, shots: Int, left: Int, lead: Int, is_us: Bool) -> F64 {
-  if @is_settled(lead) { return @buzzer(lead, is_us) }
-  highest(@free_throws(shots, left, lead, is_us))
+pub fn Plain.line(edit self, shots: Int, now: Moment) -> F64 {
+  if @is_settled(now.lead) { return @buzzer(now) }
+  highest(@free_throws(shots, now))
 }
 
-pub fn Plain.free_throws(
-  edit self,
-  shots: Int,
-  left: Int,
-  lead: Int,
-  is_us: Bool,
-) -> List<Weighed> {
-  team = @rates(is_us)
+pub fn Plain.free_throws(edit self, shots: Int, now: Moment) -> List<Weighed> {
+  team = @rates(now.is_us)
   makes = share(team.free_throw)
   if shots > 1 {
-    made = @line(shots - 1, left, lead + 1, is_us)
-    chance = makes * made + (1.0 - makes) * @line(shots - 1, left, lead, is_us)
+    made = @line(shots - 1, now.scoring(1))
+    chance = makes * made + (1.0 - makes) * @line(shots - 1, now)
     return [Weighed { choice: :try_to_make, chance }]
   }
 
-  missed = @rebound(team.free_throw_rebound, left, lead, is_us)
-  tried = makes * @give_up(left, lead + 1, is_us) + (1.0 - makes) * missed
+  missed = @rebound(team.free_throw_rebound, now)
+  tried = makes * @give_up(now.scoring(1)) + (1.0 - makes) * missed
   [
     Weighed { choice: :try_to_make, chance: tried },
     Weighed { choice: :miss_on_purpose, chance: missed },
   ]
 }
 
-fn Plain.rebound(edit self, rate: Int, left: Int, lead: Int, is_us: Bool) -> F64 {
-  after = left - @setup.timing.rebound
-  kept = @possession(after, lead, is_us)
-  share(rate) * kept + (1.0 - share(rate)) * @give_up(after, lead, is_us)
+fn Plain.rebound(edit self, rate: Int, now: Moment) -> F64 {
+  caught = now.after(@setup.timing.rebound)
+  kept = @possession(Moment { ..caught, shot_clock: @setup.timing.shot_clock })
+  share(rate) * kept + (1.0 - share(rate)) * @give_up(caught)
 }
 
-fn Plain.give_up(edit self, left: Int, lead: Int, is_us: Bool) -> F64 {
-  1.0 - @possession(left, -lead, not is_us)
+fn Plain.give_up(edit self, now: Moment) -> F64 {
+  full = @setup.timing.shot_clock
+  1.0 - @possession(Moment { ..now, shot_clock: full, lead: -now.lead, is_us: not now.is_us })
 }
 
-fn Plain.buzzer(self, lead: Int, is_us: Bool) -> F64 {
-  if lead != 0 {
-    return if lead > 0 { 1.0 } else { 0.0 }
+fn Plain.buzzer(self, now: Moment) -> F64 {
+  if now.lead != 0 {
+    return if now.lead > 0 { 1.0 } else { 0.0 }
   }
 
-  share(if is_us { @setup.overtime } else { 100 - @setup.overtime })
+  share(if now.is_us { @setup.overtime } else { 100 - @setup.overtime })
 }
+
+fn Moment.after(self, seconds: Int) -> Moment {
+  Moment { ..self, left: @left - seconds, shot_clock: @shot_clock - seconds }
+}
+
+fn Moment.scoring(self, points: Int) -> Moment { Moment { ..self, lead: @lead + points } }
 
 fn Plain.is_settled(self, lead: Int) -> Bool { @safe_lead is some(safe) and lead.abs() >= safe }
 

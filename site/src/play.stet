@@ -1,5 +1,5 @@
 // What can come of each choice, and how likely it is.
-import ./position { Choice, Phase, Position }
+import ./position { Choice, Phase, Position, shot_clock_if_on }
 import ./setup { Percent, Setup, Side }
 
 // Odds are counted in millionths, so that the product of three percentages is exact.
@@ -48,16 +48,16 @@ pub fn outcomes(setup: Setup, from: Position, choice: Choice) -> List<Outcome> {
   spec lead = if from.ball == :us { from.margin } else { -from.margin }
   claim if choice == :run_clock {
     every outcome in result {
-      if lead > 0 and from.seconds <= setup.timing.shot_clock {
+      if lead > 0 and from.seconds <= (from.shot_clock else from.seconds) {
         outcome.next.seconds == 0 and outcome.next.margin == from.margin
       } else {
-        outcome.next.seconds >= setup.timing.shot and outcome.next.ball == from.ball
+        outcome.next.lower_clock() == setup.timing.shot and outcome.next.ball == from.ball
       }
     }
   }
 
   match choice {
-    :defend => defend(from)
+    :defend => defend(setup, from)
     :foul => foul(setup, from)
     :run_clock => run_clock(setup, from)
     :shoot_two => shoot(setup, from, :made_two, setup.team(from.ball).two)
@@ -67,9 +67,9 @@ pub fn outcomes(setup: Setup, from: Position, choice: Choice) -> List<Outcome> {
   }
 }
 
-fn defend(from: Position) -> List<Outcome> {
+fn defend(setup: Setup, from: Position) -> List<Outcome> {
   phase: Phase = if from.phase == :late_defense { :must_shoot } else { :offense }
-  [outcome(from, :no_foul, sure, 0, phase)]
+  [outcome(setup, from, :no_foul, sure, 0, phase)]
 }
 
 fn foul(setup: Setup, from: Position) -> List<Outcome> {
@@ -78,75 +78,82 @@ fn foul(setup: Setup, from: Position) -> List<Outcome> {
   late = if is_behind { setup.team(from.ball.other()).late_foul * one_percent } else { 0 }
   taken = setup.timing.time_to_foul()
   [
-    outcome(from, :fouled, sure - late, taken, :two_free_throws),
-    outcome(from, :fouled_on_three, late, taken, :three_free_throws),
+    outcome(setup, from, :fouled, sure - late, taken, :two_free_throws),
+    outcome(setup, from, :fouled_on_three, late, taken, :three_free_throws),
   ]
 }
 
 // Unless it can hold the ball to the buzzer, the offense leaves itself just enough time for a shot,
 // on whichever clock ends first.
 fn run_clock(setup: Setup, from: Position) -> List<Outcome> {
-  saved = if from.can_hold_ball(setup.timing) { 0 } else { setup.timing.shot }
-  taken = min(from.seconds, setup.timing.shot_clock) - saved
-  [outcome(from, :clock_run_down, sure, taken, :late_defense)]
+  saved = if from.can_hold_ball() { 0 } else { setup.timing.shot }
+  taken = from.lower_clock() - saved
+  [outcome(setup, from, :clock_run_down, sure, taken, :late_defense)]
 }
 
+// A shot that gets only part of the time that it needs keeps that part of its odds. The basket is
+// rounded down and the offense's rebound up, so that what's left is less than a millionth off too.
 fn shoot(setup: Setup, from: Position, basket: Event, rate: Percent) -> List<Outcome> {
   team = setup.team(from.ball)
-  taken = setup.timing.shot
+  needed = setup.timing.shot
+  taken = min(needed, from.lower_clock())
   gets_shot = 100 - team.turnover
-  lost = outcome(from, :turnover, team.turnover * one_percent, taken, :defense)
-
-  // A hurried shot has no rebound. Its miss takes up what's lost to rounding, so the odds still add
-  // up to one.
-  if from.seconds < taken {
-    odds = hurried(gets_shot * rate * 100, from.seconds, taken)
-    missed = outcome(from, :missed, gets_shot * one_percent - odds, taken, :defense)
-    return [outcome(from, basket, odds, taken, :defense), missed, lost]
-  }
-
-  made = outcome(from, basket, gets_shot * rate * 100, taken, :defense)
-  [made] + miss(from, gets_shot * (100 - rate), team.rebound, taken + setup.timing.rebound) + [lost]
-}
-
-// A shot that gets only part of the time that it needs keeps that part of its odds.
-fn hurried(odds: Odds, seconds_left: Int, seconds_needed: Int) -> Odds {
-  require 0 <= seconds_left < seconds_needed
-  claim 0 <= odds * seconds_left - result * seconds_needed < seconds_needed
-
-  odds * seconds_left / seconds_needed
+  made = gets_shot * rate * 100 * taken / needed
+  kept = (gets_shot * (100 * needed - rate * taken) * team.rebound).ceil_div(needed)
+  [outcome(setup, from, basket, made, taken, :defense)]
+    + miss(setup, from, gets_shot * one_percent - made, kept, taken + setup.timing.rebound)
+    + [outcome(setup, from, :turnover, team.turnover * one_percent, taken, :defense)]
 }
 
 fn free_throw(setup: Setup, from: Position, rate: Percent) -> List<Outcome> {
   if from.phase == :one_free_throw {
-    rebound = setup.team(from.ball).free_throw_rebound
-    made = outcome(from, :made_free_throw, rate * one_percent, 0, :defense)
-    return [made] + miss(from, (100 - rate) * 100, rebound, setup.timing.rebound)
+    kept = (100 - rate) * 100 * setup.team(from.ball).free_throw_rebound
+    made = outcome(setup, from, :made_free_throw, rate * one_percent, 0, :defense)
+    return [made] + miss(setup, from, (100 - rate) * one_percent, kept, setup.timing.rebound)
   }
 
   phase: Phase = if from.phase == :two_free_throws { :one_free_throw } else { :two_free_throws }
   [
-    outcome(from, :made_free_throw, rate * one_percent, 0, phase),
-    outcome(from, :missed, (100 - rate) * one_percent, 0, phase),
+    outcome(setup, from, :made_free_throw, rate * one_percent, 0, phase),
+    outcome(setup, from, :missed, (100 - rate) * one_percent, 0, phase),
   ]
 }
 
-// Shares out a miss, whose odds are in ten-thousandths, by who gets the rebound.
-fn miss(from: Position, odds: Int, rebound: Percent, taken: Int) -> List<Outcome> {
-  if taken >= from.seconds { return [outcome(from, :missed, odds * 100, taken, :defense)] }
+// Shares out a miss by who gets the rebound. Of its odds, the offense gets those that are `kept`.
+fn miss(setup: Setup, from: Position, odds: Odds, kept: Odds, taken: Int) -> List<Outcome> {
+  if taken >= from.seconds {
+    return [outcome(setup, from, :missed, odds, taken, :defense)]
+  }
+
   [
-    outcome(from, :offensive_rebound, odds * rebound, taken, :defense),
-    outcome(from, :defensive_rebound, odds * (100 - rebound), taken, :defense),
+    outcome(setup, from, :offensive_rebound, kept, taken, :defense),
+    outcome(setup, from, :defensive_rebound, odds - kept, taken, :defense),
   ]
 }
 
-fn outcome(from: Position, event: Event, odds: Odds, taken: Int, phase: Phase) -> Outcome {
+fn outcome(
+  setup: Setup,
+  from: Position,
+  event: Event,
+  odds: Odds,
+  taken: Int,
+  phase: Phase,
+) -> Outcome {
   scored = if from.ball == :us { event.points } else { -event.points }
+  seconds = max(from.seconds - taken, 0)
+  ball = ball_after(from.ball, event, phase)
+  left = if ball != from.ball or event == :offensive_rebound {
+    setup.timing.shot_clock
+  } else {
+    from.lower_clock() - taken
+  }
+
   next = Position {
-    seconds: max(from.seconds - taken, 0),
+    seconds,
     margin: from.margin + scored,
-    ball: ball_after(from.ball, event, phase),
+    ball,
     phase,
+    shot_clock: shot_clock_if_on(left, seconds, phase),
   }
 
   Outcome { event, odds, next }

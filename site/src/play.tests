@@ -1,4 +1,4 @@
-import ./setup { Team, Timing }
+import ./setup { ShotClockLeft, Team, Timing }
 
 // No two of these rates are alike, so using the wrong one changes an answer.
 const game = Setup {
@@ -23,8 +23,14 @@ const game = Setup {
   timing: Timing { shot: 5, foul: 2, rebound: 1, shot_clock: 24 },
 }
 
-fn at(seconds: Int, margin: Int, ball: Side, phase: Phase) -> Position {
-  Position { seconds, margin, ball, phase }
+fn at(
+  seconds: Int,
+  margin: Int,
+  ball: Side,
+  phase: Phase,
+  shot_clock: ShotClockLeft? = none,
+) -> Position {
+  Position { seconds, margin, ball, phase, shot_clock }
 }
 
 fn results(from: Position, choice: Choice, setup: Setup = game) -> List<(Event, Int, Position)> {
@@ -88,8 +94,9 @@ test "only the last free throw is rebounded, and only the rebound takes time" {
 test "the clock is run down to the last shot, or as far as the shot clock allows" {
   expect results(at(20, 0, :us, :offense), :run_clock)
     == [(:clock_run_down, 1_000_000, at(5, 0, :us, :late_defense))]
-  expect results(at(50, 0, :us, :offense), :run_clock)[0].2.seconds == 31
-  expect results(at(31, 0, :us, :late_defense), :defend)[0].2 == at(31, 0, :us, :must_shoot)
+  late = at(31, 0, :us, :late_defense, shot_clock: 5)
+  expect results(at(50, 0, :us, :offense, shot_clock: 24), :run_clock)[0].2 == late
+  expect results(late, :defend)[0].2 == at(31, 0, :us, :must_shoot, shot_clock: 5)
 }
 
 test "a choice is offered only if there's time for it" {
@@ -110,8 +117,8 @@ test "a leader holds the ball to the buzzer, unless the shot clock ends first" {
   }
 
   // With a second more, it has used up its shot clock by 0:06, and can still be fouled.
-  late = at(6, margin, ball, :late_defense)
-  expect results(at(25, margin, ball, :offense), :run_clock)[0].2 == late
+  late = at(6, margin, ball, :late_defense, shot_clock: 5)
+  expect results(at(25, margin, ball, :offense, shot_clock: 24), :run_clock)[0].2 == late
   expect late.choices(game.timing) == [:defend, :foul]
   expect results(late, :defend)[0].2.choices(game.timing) == [:shoot_two, :shoot_three]
 }
@@ -120,4 +127,36 @@ test "a team that's tied or behind can't hold the ball" {
   (ball, margin) = each((Side.us, 0), (Side.them, 0), (Side.us, -1), (Side.them, 1))
   expect at(5, margin, ball, :offense).choices(game.timing) == [:shoot_two, :shoot_three]
   expect results(at(6, margin, ball, :offense), :run_clock)[0].2.seconds == 5
+}
+
+test "a choice is offered only if the shot clock has time for it too" {
+  expect at(20, 3, :them, :defense, shot_clock: 2).choices(game.timing) == [:defend, :foul]
+  expect at(20, 3, :them, :defense, shot_clock: 1).choices(game.timing) == [:defend]
+  expect at(20, 1, :us, :offense, shot_clock: 6).choices(game.timing).has(:run_clock)
+  expect at(20, 1, :us, :offense, shot_clock: 5).choices(game.timing) == [:shoot_two, :shoot_three]
+  expect at(4, 1, :us, :offense, shot_clock: 3).choices(game.timing) == [:shoot_two, :shoot_three]
+}
+
+test "a shot that the shot clock hurries takes the time that's left, and is rebounded as usual" {
+  expect results(at(40, 0, :us, :offense, shot_clock: 2), :shoot_two) == [
+    (:made_two, 180_000, at(38, 2, :them, :defense, shot_clock: 24)),
+    (:offensive_rebound, 180_000, at(37, 0, :us, :defense, shot_clock: 24)),
+    (:defensive_rebound, 540_000, at(37, 0, :them, :defense, shot_clock: 24)),
+    (:turnover, 100_000, at(38, 0, :them, :defense, shot_clock: 24)),
+  ]
+  expect results(at(3, 0, :us, :offense, shot_clock: 2), :shoot_two).map(it => (it.0, it.2.seconds))
+    == [(:made_two, 1), (:missed, 0), (:turnover, 1)]
+}
+
+test "the rebounds of a hurried shot are each less than a millionth off, and the odds add up to one" {
+  slow = Setup { timing: Timing { shot: 7 } }
+
+  // Of 857,571.43 millionths that miss, 28% is 240,120 and 72% is 617,451.43.
+  expect results(at(20, 0, :us, :offense, shot_clock: 1), :shoot_three, setup: slow).map(it => it.1)
+    == [42_428, 240_120, 617_452, 100_000]
+}
+
+test "the shot clock is off at the line" {
+  expect results(at(40, 3, :them, :defense, shot_clock: 8), :foul)[0].2
+    == at(38, 3, :them, :two_free_throws)
 }

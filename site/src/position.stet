@@ -1,5 +1,5 @@
 // A moment in the game, and the choices that a coach has there.
-import ./setup { Side, Timing }
+import ./setup { ShotClockLeft, Side, Timing }
 
 pub const max_seconds = 60
 
@@ -21,6 +21,10 @@ pub type Phase =
   | two_free_throws
   | three_free_throws
 
+pub fn Phase.is_at_line(self) -> Bool {
+  self is :one_free_throw | :two_free_throws | :three_free_throws
+}
+
 pub type Choice =
   | defend
   | foul
@@ -30,7 +34,22 @@ pub type Choice =
   | try_to_make
   | miss_on_purpose
 
-pub data Position { seconds: Seconds, margin: Margin, ball: Side, phase: Phase }
+pub data Position {
+  seconds: Seconds,
+  margin: Margin,
+  ball: Side,
+  phase: Phase,
+  // It's none while it's switched off.
+  shot_clock: ShotClockLeft? = none,
+}
+
+// As in an arena, the shot clock is off at the line, and when it can't end before the game does.
+pub fn shot_clock_if_on(left: Int, seconds: Seconds, phase: Phase) -> ShotClockLeft? {
+  if phase.is_at_line() or left >= seconds { none } else { left }
+}
+
+// How long the team with the ball has to get a shot away.
+pub fn Position.lower_clock(self) -> Seconds { min(@shot_clock else @seconds, @seconds) }
 
 pub fn Position.is_over(self) -> Bool { @seconds == 0 or @margin.abs() >= safe_lead }
 
@@ -41,11 +60,10 @@ pub fn Position.chooser(self) -> Side {
 // Counts down as the game goes on, even while the clock stands still.
 pub fn Position.stage(self) -> Int { @seconds * 7 + Int(@phase) }
 
-// The team with the ball is ahead, and the shot clock won't make it shoot. The shot clock is only
-// full at `offense`, so a team that has already run it down still has to.
-pub fn Position.can_hold_ball(self, timing: Timing) -> Bool {
+// The team with the ball is ahead, and the shot clock won't make it shoot.
+pub fn Position.can_hold_ball(self) -> Bool {
   is_ahead = if @ball == :us { @margin > 0 } else { @margin < 0 }
-  is_ahead and @phase == :offense and @seconds <= timing.shot_clock
+  is_ahead and @phase == :offense and @lower_clock() == @seconds
 }
 
 // Where two choices are equally good, the earlier one is recommended.
@@ -62,11 +80,13 @@ pub fn Position.choices(self, timing: Timing) -> List<Choice> {
   claim every choice in result { (@chooser() != @ball) == (choice is :defend | :foul) }
 
   if @is_over() { return [] }
-  can_hold = @can_hold_ball(timing)
+  to_foul = timing.time_to_foul()
   match @phase {
-    :defense | :late_defense if @seconds > timing.time_to_foul() => [:defend, :foul]
+    :defense | :late_defense if @seconds > to_foul and @lower_clock() >= to_foul => [:defend, :foul]
     :defense | :late_defense => [:defend]
-    :offense if @seconds > timing.shot or can_hold => [:run_clock, :shoot_two, :shoot_three]
+    :offense if @lower_clock() > timing.shot or @can_hold_ball() => [
+      :run_clock, :shoot_two, :shoot_three,
+    ]
     :offense | :must_shoot => [:shoot_two, :shoot_three]
     :one_free_throw => [:try_to_make, :miss_on_purpose]
     :two_free_throws | :three_free_throws => [:try_to_make]
@@ -76,13 +96,17 @@ pub fn Position.choices(self, timing: Timing) -> List<Choice> {
 // When each choice is on offer, as README.md has it. This calls none of the code that it checks.
 spec fn is_allowed(position: Position, timing: Timing, choice: Choice) -> Bool {
   (seconds, phase) = (position.seconds, position.phase)
+  shot_clock = position.shot_clock else seconds
   lead = if position.ball == :us { position.margin } else { -position.margin }
   if seconds == 0 or lead >= 25 or lead <= -25 { return false }
   match choice {
     :defend => phase is :defense | :late_defense
-    :foul => phase is :defense | :late_defense and (seconds > timing.foul or seconds > timing.shot)
-    :run_clock =>
-      phase == :offense and (seconds > timing.shot or (lead > 0 and seconds <= timing.shot_clock))
+    :foul => phase is :defense | :late_defense
+      and (seconds > timing.foul or seconds > timing.shot)
+      and (shot_clock >= timing.foul or shot_clock >= timing.shot)
+    :run_clock => phase == :offense
+      and ((seconds > timing.shot and shot_clock > timing.shot)
+        or (lead > 0 and seconds <= shot_clock))
     :shoot_two | :shoot_three => phase is :offense | :must_shoot
     :try_to_make => phase is :one_free_throw | :two_free_throws | :three_free_throws
     :miss_on_purpose => phase == :one_free_throw

@@ -1,7 +1,7 @@
 // The rules of play as README.md gives them, with proofs that play.stet keeps them. The solver and
 // its definition both take their outcomes from play.stet, so their agreeing says nothing of these.
 // Nothing here is ever run, and the rules are written without any of play.stet's helpers.
-import ./play { Event, outcomes }
+import ./play { Event, Outcome, outcomes }
 import ./position { Choice, Phase, Position }
 import ./setup { Setup, Side }
 
@@ -36,6 +36,36 @@ pub proof fn actions_take_their_time(setup: Setup, from: Position, choice: Choic
   require from.choices(setup.timing).has(choice)
   claim every outcome in outcomes(setup, from, choice) {
     outcome.next.seconds == max(from.seconds - seconds_for(setup, from, outcome.event), 0)
+  }
+}
+
+// Between a change of hands and a rebound, the shot clock runs down with the game clock.
+pub proof fn shot_clock_follows_the_play(setup: Setup, from: Position, choice: Choice) {
+  require from.choices(setup.timing).has(choice)
+  claim every outcome in outcomes(setup, from, choice) {
+    left = shot_clock_after(setup, from, outcome)
+    is_off = is_free_throw(outcome.next.phase) or outcome.next.seconds <= left
+    if is_off { outcome.next.shot_clock is none } else { outcome.next.shot_clock == some(left) }
+  }
+}
+
+// The harm would be a team that keeps the ball past its shot clock, or gets time back on it.
+pub proof fn nobody_outlasts_the_shot_clock(setup: Setup, from: Position, choice: Choice) {
+  require from.choices(setup.timing).has(choice) and not is_free_throw(from.phase)
+
+  // Only a ball that's loose after a miss is in play for any longer.
+  claim every outcome in outcomes(setup, from, choice) {
+    is_miss = outcome.event is :missed | :offensive_rebound | :defensive_rebound
+    loose = if is_miss { setup.timing.rebound } else { 0 }
+    from.seconds - outcome.next.seconds - loose <= time_left(from)
+  }
+
+  claim every outcome in outcomes(setup, from, choice) {
+    next = outcome.next
+    next.ball != from.ball
+      or outcome.event == :offensive_rebound
+      or is_free_throw(next.phase)
+      or time_left(next) == time_left(from) - (from.seconds - next.seconds)
   }
 }
 
@@ -90,28 +120,37 @@ spec fn seconds_for(setup: Setup, from: Position, event: Event) -> Int {
   match event {
     :no_foul | :made_free_throw => 0
     :fouled | :fouled_on_three => min(timing.foul, timing.shot)
-    :clock_run_down if from.seconds > timing.shot_clock => timing.shot_clock - timing.shot
-    :clock_run_down if lead(from) > 0 => from.seconds
-    :clock_run_down => from.seconds - timing.shot
-    :made_two | :made_three | :turnover => timing.shot
+    :clock_run_down if lead(from) > 0 and from.seconds == time_left(from) => from.seconds
+    :clock_run_down => time_left(from) - timing.shot
+    :made_two | :made_three | :turnover => min(timing.shot, time_left(from))
     :missed | :offensive_rebound | :defensive_rebound => match from.phase {
       :two_free_throws | :three_free_throws => 0
       :one_free_throw => timing.rebound
-      else => timing.shot + timing.rebound
+      else => min(timing.shot, time_left(from)) + timing.rebound
     }
   }
+}
+
+spec fn shot_clock_after(setup: Setup, from: Position, outcome: Outcome) -> Int {
+  if outcome.next.ball != from.ball { return setup.timing.shot_clock }
+  if outcome.event == :offensive_rebound { return setup.timing.shot_clock }
+  (from.shot_clock else from.seconds) - seconds_for(setup, from, outcome.event)
 }
 
 // A shot with part of the time that it needs keeps that part of its odds, and the rest go to the
 // miss. So that nothing is rounded, a millionth has as many parts as a shot takes seconds.
 spec fn exact_odds(setup: Setup, from: Position, choice: Choice, event: Event) -> Int {
-  (left, needed) = (from.seconds, setup.timing.shot)
+  (left, needed) = (time_left(from), setup.timing.shot)
   usual = millionths(setup, from, choice, event)
   if choice is not :shoot_two | :shoot_three or left >= needed { return usual * needed }
-  basket: Event = if choice == :shoot_two { :made_two } else { :made_three }
+  team = if from.ball == :us { setup.us } else { setup.them }
+  makes = (if choice == :shoot_two { team.two } else { team.three }) * left
+  (shoots, misses) = (100 - team.turnover, 100 * needed - makes)
   match event {
-    :made_two | :made_three => usual * left
-    :missed => usual * needed + millionths(setup, from, choice, basket) * (needed - left)
+    :made_two | :made_three => shoots * makes * 100
+    :missed => shoots * misses * 100
+    :offensive_rebound => shoots * misses * team.rebound
+    :defensive_rebound => shoots * misses * (100 - team.rebound)
     else => usual * needed
   }
 }
@@ -125,9 +164,9 @@ spec fn millionths(setup: Setup, from: Position, choice: Choice, event: Event) -
   }
 
   late = if lead(from) < 0 { defense.late_foul } else { 0 }
-  is_free_throw = choice is :try_to_make | :miss_on_purpose
-  shoots = if is_free_throw { 100 } else { 100 - offense.turnover }
-  rebounds = if is_free_throw { offense.free_throw_rebound } else { offense.rebound }
+  at_line = choice is :try_to_make | :miss_on_purpose
+  shoots = if at_line { 100 } else { 100 - offense.turnover }
+  rebounds = if at_line { offense.free_throw_rebound } else { offense.rebound }
   makes = match choice {
     :shoot_two => offense.two
     :shoot_three => offense.three
@@ -150,4 +189,17 @@ spec fn millionths(setup: Setup, from: Position, choice: Choice, event: Event) -
 // Of the team with the ball.
 spec fn lead(position: Position) -> Int {
   if position.ball == :us { position.margin } else { -position.margin }
+}
+
+// On whichever clock is lower.
+spec fn time_left(position: Position) -> Int {
+  if position.shot_clock is some(left) and left < position.seconds {
+    left
+  } else {
+    position.seconds
+  }
+}
+
+spec fn is_free_throw(phase: Phase) -> Bool {
+  phase is :one_free_throw | :two_free_throws | :three_free_throws
 }

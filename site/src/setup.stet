@@ -6,6 +6,7 @@ pub type Percent = Int where 0 <= it <= 100
 pub type PlaySeconds = Int where 1 <= it <= 12
 pub type ReboundSeconds = Int where 0 <= it <= 5
 pub type ShotClock = Int where 14 <= it <= 60
+pub type ShotClockLeft = Int where 1 <= it <= 60
 
 pub type Side = us | them
 
@@ -34,6 +35,11 @@ pub data Timing {
 
 // A foul has to get there before the shot does, so it never takes longer than one.
 pub fn Timing.time_to_foul(self) -> PlaySeconds { min(@foul, @shot) }
+
+// What a reading of the shot clock counts as. None is a full one, however long that is.
+pub fn Timing.counted(self, reading: ShotClockLeft?) -> ShotClockLeft {
+  min(reading else @shot_clock, @shot_clock)
+}
 
 pub data Setup {
   us: Team = Team {},

@@ -19,7 +19,7 @@ test "a link that's copied straight after a change has that change" {
   tab.type("Margin", "-1")
   tab.type("Shot clock", "30")
   tab.click("Copy link")
-  query = "?game=-1_20_theirs&numbers=50_33_76_28_14_10_4_50_33_76_28_14_10_4_5_2_1_30_50"
+  query = "?game=-1_20_theirs_full&numbers=50_33_76_28_14_10_4_50_33_76_28_14_10_4_5_2_1_30_50"
   expect (tab.copied() else "").ends_with("/{query}")
   expect open_tab("/{query}", browser: "friend").value("Shot clock") == "30"
 }

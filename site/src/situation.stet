@@ -1,6 +1,7 @@
 // The question that an analyst asks: a score, a clock, and a decision that's ours to make.
-import ./position { Phase, Position, max_seconds }
-import ./setup { Side }
+import ./position { Phase, Position, max_seconds, shot_clock_if_on }
+import ./scope { Scope }
+import ./setup { ShotClockLeft, Side, Timing }
 
 pub const max_margin = 12
 
@@ -13,9 +14,22 @@ pub table Turn | label: Str            | ball: Side | phase: Phase {
   line         | "Our last free throw" | :us        | :one_free_throw
 }
 
-pub data Situation { margin: Lead = 3, seconds: TimeLeft = 20, turn: Turn = :theirs }
+pub data Situation {
+  margin: Lead = 3,
+  seconds: TimeLeft = 20,
+  turn: Turn = :theirs,
+  // It's as it was entered, and none means full.
+  shot_clock: ShotClockLeft? = none,
+}
 
-pub fn Situation.position(self) -> Position {
+// What has to be solved to answer it.
+pub fn Situation.scope(self) -> Scope { Scope { seconds: @seconds, shot_clock: @shot_clock } }
+
+pub fn Situation.is_in(self, scope: Scope) -> Bool {
+  @seconds <= scope.seconds and @shot_clock == scope.shot_clock
+}
+
+pub fn Situation.position(self, timing: Timing) -> Position {
   claim result.chooser() == :us and not result.is_over()
   claim result.margin == @margin and result.seconds == @seconds
   claim match @turn {
@@ -24,5 +38,20 @@ pub fn Situation.position(self) -> Position {
     :line => result.ball == :us and result.phase == :one_free_throw
   }
 
-  Position { seconds: @seconds, margin: @margin, ball: @turn.ball, phase: @turn.phase }
+  // A reading counts as no more than the shot clock's length, and plays no part at the line.
+  spec left = if @shot_clock is some(read) and read < timing.shot_clock {
+    read
+  } else {
+    timing.shot_clock
+  }
+
+  claim result.shot_clock == if @turn != :line and left < @seconds { some(left) } else { none }
+
+  Position {
+    seconds: @seconds,
+    margin: @margin,
+    ball: @turn.ball,
+    phase: @turn.phase,
+    shot_clock: shot_clock_if_on(timing.counted(@shot_clock), @seconds, @turn.phase),
+  }
 }

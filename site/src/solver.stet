@@ -3,56 +3,66 @@ import ./model {
   Chance, best_of, certain, holding_wins, true_chance, true_chance_after, weighted_sum,
 }
 import ./play { outcomes, sure }
-import ./position { Choice, Margin, Phase, Position, Seconds, max_seconds, safe_lead }
-import ./setup { Setup, Side }
+import ./position { Choice, Margin, Phase, Position, max_seconds, safe_lead }
+import ./scope { Scope, play_stays_in_scope }
+import ./setup { Setup, ShotClockLeft, Side }
 
 const widest_margin = safe_lead + 2
 const margins = 2 * widest_margin + 1
-const positions_in_a_stage = 2 * margins
+
+// The shot clock is off, or else it's below the game clock.
+const readings = max_seconds
+const rows_in_a_stage = 2 * readings
 
 pub data Option { choice: Choice, chance: Chance }
 
-// Our chance in every position that has up to `seconds` left.
-pub type Solution {
-  pub readonly setup: Setup,
-  pub readonly seconds: Seconds,
-  chances: List<Chance>,
-}
-  claim @chances.size == slots_for(@seconds)
-  claim is_right(@setup, @chances)
+// Our chance in every position of a scope. Those that differ only in their margin share a row,
+// which is empty if they're out of scope.
+pub type Solution { pub readonly setup: Setup, pub readonly scope: Scope, rows: List<List<Chance>> }
+  claim @rows.size == rows_for(@scope)
+  claim is_right(@setup, @scope, @rows)
 
-spec fn is_right(setup: Setup, chances: [Chance]) -> Bool {
+spec fn is_right(setup: Setup, scope: Scope, rows: [List<Chance>]) -> Bool {
   every position: Position {
-    if slot(position) < chances.size { chances[slot(position)] == true_chance(setup, position) }
+    if scope.has(setup.timing, position) and row_of(position) < rows.size {
+      rows[row_of(position)].size == margins
+        and rows[row_of(position)][position.margin + widest_margin] == true_chance(setup, position)
+    }
   }
 }
 
-pub fn solve(setup: Setup, seconds: Seconds) -> Solution {
-  claim result.setup == setup and result.seconds == seconds
+pub fn solve(setup: Setup, scope: Scope) -> Solution {
+  claim result.setup == setup and result.scope == scope
   claim never panics
   claim terminates
 
-  var chances = List<Chance>()
-  for next in 0..slots_for(seconds) {
-    // Each chance is worked out from those before it in the list, which are already right.
-    invariant chances.size == next and is_right(setup, chances)
+  var rows = List<List<Chance>>()
+  for next in 0..rows_for(scope) {
+    // Each row is worked out from those before it in the list, which are already right.
+    invariant rows.size == next and is_right(setup, scope, rows)
 
-    chances.push(work_out(setup, chances, position_in(next)))
+    tied = tie_in(next)
+    size = if scope.has(setup.timing, tied) { margins } else { 0 }
+    rows.push(List.filled_by(size, place => {
+      work_out(setup, scope, rows, Position { ..tied, margin: place - widest_margin })
+    }))
   }
 
-  Solution { setup, seconds, chances }
+  Solution { setup, scope, rows }
 }
 
+pub fn Solution.covers(self, position: Position) -> Bool { @scope.has(@setup.timing, position) }
+
 pub fn Solution.chance(self, position: Position) -> Chance {
-  require position.seconds <= @seconds
+  require @covers(position)
   claim result == true_chance(@setup, position)
 
-  @chances[slot(position)]
+  look_up(@rows, position)
 }
 
 // Each choice that the position allows, with our chance after it.
 pub fn Solution.options(self, position: Position) -> List<Option> {
-  require position.seconds <= @seconds
+  require @covers(position)
   claim result.map(it => it.choice) == position.choices(@setup.timing)
   claim every it in result { it.chance == true_chance_after(@setup, position, it.choice) }
 
@@ -63,7 +73,7 @@ pub fn Solution.options(self, position: Position) -> List<Option> {
   }
 
   position.choices(@setup.timing)
-    .map(choice => Option { choice, chance: weigh(@setup, @chances, position, choice) })
+    .map(choice => Option { choice, chance: weigh(@setup, @scope, @rows, position, choice) })
 }
 
 // Whether all that can come of a choice leaves us this same chance.
@@ -75,7 +85,7 @@ spec fn always_leaves(setup: Setup, position: Position, choice: Choice, chance: 
 
 // The choice to recommend to whichever team is choosing. It's none once the game is over.
 pub fn Solution.best(self, position: Position) -> Option? {
-  require position.seconds <= @seconds
+  require @covers(position)
   spec choices = position.choices(@setup.timing)
   claim (result is none) == position.is_over()
   claim if result is some(best) {
@@ -102,7 +112,7 @@ pub fn Solution.best(self, position: Position) -> Option? {
 
   // A team that's ahead with the ball, isn't fouled, and can outlast the game clock wins for
   // certain, by running it down.
-  spec can_outlast = position.phase == :offense and position.seconds <= @setup.timing.shot_clock
+  spec can_outlast = position.phase == :offense and position.shot_clock is none
   claim if can_outlast and result is some(best) {
     if position.ball == :us {
       position.margin <= 0 or best == Option { choice: :run_clock, chance: certain }
@@ -112,7 +122,7 @@ pub fn Solution.best(self, position: Position) -> Option? {
   }
 
   // Running down the clock is listed first, and nothing can beat a certain win.
-  prove if position.can_hold_ball(@setup.timing) and not position.is_over() {
+  prove if position.can_hold_ball() and not position.is_over() {
     choices[0] == :run_clock
       and true_chance_after(@setup, position, :run_clock)
         == if position.ball == :us { certain } else { 0 }
@@ -125,8 +135,9 @@ pub fn Solution.best(self, position: Position) -> Option? {
   @options(position).first_where(it => it.chance == chance)
 }
 
-fn work_out(setup: Setup, later: [Chance], position: Position) -> Chance {
-  proved require is_right(setup, later) and slot(position) <= later.size
+fn work_out(setup: Setup, scope: Scope, later: [List<Chance>], position: Position) -> Chance {
+  proved require is_right(setup, scope, later)
+  proved require scope.has(setup.timing, position) and row_of(position) <= later.size
   claim result == true_chance(setup, position)
 
   if position.is_over() { return final_chance(setup, position.margin) }
@@ -136,20 +147,28 @@ fn work_out(setup: Setup, later: [Chance], position: Position) -> Chance {
   for done, choice in choices {
     invariant best == best_of(setup, position, choices[..done])
 
-    chance = weigh(setup, later, position, choice)
+    chance = weigh(setup, scope, later, position, choice)
     best = if is_ours { max(best, chance) } else { min(best, chance) }
   }
 
   best
 }
 
-fn weigh(setup: Setup, later: [Chance], position: Position, choice: Choice) -> Chance {
-  proved require is_right(setup, later) and slot(position) <= later.size
+fn weigh(
+  setup: Setup,
+  scope: Scope,
+  later: [List<Chance>],
+  position: Position,
+  choice: Choice,
+) -> Chance {
+  proved require is_right(setup, scope, later)
+  proved require scope.has(setup.timing, position) and row_of(position) <= later.size
   proved require position.choices(setup.timing).has(choice)
   claim result == true_chance_after(setup, position, choice)
   claim (result == 0) == always_leaves(setup, position, choice, 0)
   claim (result == certain) == always_leaves(setup, position, choice, certain)
 
+  proof play_stays_in_scope(setup, scope, position, choice)
   branches = outcomes(setup, position, choice)
   var total = 0
   for done, branch in branches {
@@ -160,7 +179,7 @@ fn weigh(setup: Setup, later: [Chance], position: Position, choice: Choice) -> C
     invariant (total == branches[..done].sum(it => it.odds) * certain)
       == every it in branches[..done] { it.odds == 0 or true_chance(setup, it.next) == certain }
 
-    total += branch.odds * later[slot(branch.next)]
+    total += branch.odds * look_up(later, branch.next)
   }
 
   // The smallest chance is still a chance, and beats a choice that has none.
@@ -173,25 +192,28 @@ table final_chance(setup: Setup, margin: Margin) -> Chance {
   _ | _   => 0
 }
 
-// Positions are kept in order of their stage, so all that can follow one comes before it.
-fn slot(position: Position) -> Int {
-  position.stage() * positions_in_a_stage
-    + Int(position.ball) * margins
-    + position.margin
-    + widest_margin
+fn look_up(rows: [List<Chance>], position: Position) -> Chance {
+  rows[row_of(position)][position.margin + widest_margin]
 }
 
-fn slots_for(seconds: Seconds) -> Int { (seconds + 1) * Phase.all.size * positions_in_a_stage }
+// Rows are kept in order of their stage, so all that can follow a position comes before it.
+fn row_of(position: Position) -> Int {
+  position.stage() * rows_in_a_stage + Int(position.ball) * readings + (position.shot_clock else 0)
+}
 
-fn position_in(place: Int) -> Position {
-  require 0 <= place < slots_for(max_seconds)
-  claim slot(result) == place
+fn rows_for(scope: Scope) -> Int { (scope.seconds + 1) * Phase.all.size * rows_in_a_stage }
 
-  stage = place / positions_in_a_stage
+// The row's position in which the game is tied.
+fn tie_in(row: Int) -> Position {
+  require 0 <= row < rows_for(Scope { seconds: max_seconds })
+  claim row_of(result) == row
+
+  stage = row / rows_in_a_stage
   Position {
     seconds: stage / Phase.all.size,
+    margin: 0,
     phase: Phase.all[stage % Phase.all.size],
-    ball: Side.all[place / margins % 2],
-    margin: place % margins - widest_margin,
+    ball: Side.all[row / readings % 2],
+    shot_clock: ShotClockLeft.of(row % readings),
   }
 }

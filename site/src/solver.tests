@@ -1,66 +1,88 @@
-import ./plain { Plain, Weighed }
+import ./plain { Moment, Plain, Weighed }
+import ./position { Seconds }
 import ./setup { Team, Timing }
 
 type ShortClock = Int where 1 <= it <= 6
 type LongClock = Int where 7 <= it <= 60
 
 // Rounding down at each step costs a few billionths in all, and a hurried shot under a millionth.
-fn is_close(chance: Chance, expected: F64) -> Bool { (F64(chance) / 1e9 - expected).abs() < 1e-6 }
+// The buzzer can hurry one shot, and the shot clock a second if it starts with too little time.
+fn rounding(setup: Setup, position: Position) -> F64 {
+  if position.shot_clock is some(left) and left < setup.timing.shot { 2e-6 } else { 1e-6 }
+}
+
+fn is_close(chance: Chance, expected: F64, within: F64) -> Bool {
+  (F64(chance) / 1e9 - expected).abs() < within
+}
+
+// A shot clock that's off is one that outlasts the game.
+fn moment(position: Position) -> Moment {
+  is_us = position.ball == :us
+  lead = if is_us { position.margin } else { -position.margin }
+  Moment { left: position.seconds, shot_clock: position.shot_clock else 99, lead, is_us }
+}
 
 // The plain model's chances are those of the team with the ball.
 fn plain_choices(edit plain: Plain, position: Position) -> List<Weighed> {
-  (left, is_us) = (position.seconds, position.ball == :us)
-  lead = if is_us { position.margin } else { -position.margin }
+  now = moment(position)
   match position.phase {
-    :defense => plain.early_defenses(left, lead, is_us)
-    :offense => plain.offenses(left, lead, is_us)
-    :late_defense => plain.late_defenses(left, lead, is_us)
-    :must_shoot => plain.shots(left, lead, is_us)
-    :one_free_throw => plain.free_throws(1, left, lead, is_us)
-    :two_free_throws => plain.free_throws(2, left, lead, is_us)
-    :three_free_throws => plain.free_throws(3, left, lead, is_us)
+    :defense => plain.early_defenses(now)
+    :offense => plain.offenses(now)
+    :late_defense => plain.late_defenses(now)
+    :must_shoot => plain.shots(now)
+    :one_free_throw => plain.free_throws(1, now)
+    :two_free_throws => plain.free_throws(2, now)
+    :three_free_throws => plain.free_throws(3, now)
   }
 }
 
-// The tree can reach any phase for either team, and shows the worse choices there too.
-fn expect_same_choices(solution: Solution, edit plain: Plain, seconds: Seconds, margin: Margin) {
+// The tree can reach any phase for either team, so this gives all the tied games that were solved.
+fn ties(solution: Solution, seconds: Seconds) -> List<Position> {
+  var found = List<Position>()
   for ball in Side.all {
     for phase in Phase.all {
-      position = Position { seconds, margin, ball, phase }
-      options = solution.options(position)
-      expected = plain_choices(edit plain, position)
-      expect options.map(it => it.choice) == expected.map(it => it.choice)
-      for i, it in expected {
-        expect is_close(options[i].chance, if ball == :us { it.chance } else { 1.0 - it.chance })
+      for left in 0..seconds {
+        found.push(Position { seconds, margin: 0, ball, phase, shot_clock: ShotClockLeft.of(left) })
       }
     }
   }
+
+  found.retain(it => solution.covers(it))
+  expect found.size >= Side.all.size * Phase.all.size
+  found
 }
 
-fn expect_agreement(setup: Setup, seconds: Seconds, widest: Int) {
-  solution = solve(setup, seconds)
-  var plain = Plain(setup)
-  for left in 1..=seconds {
+// The tree shows the worse choices too.
+fn expect_same_choices(solution: Solution, edit plain: Plain, seconds: Seconds, widest: Int) {
+  for tied in ties(solution, seconds) {
+    within = rounding(solution.setup, tied)
     for margin in -widest..=widest {
-      ours = Position { seconds: left, margin, ball: :us, phase: :defense }
-      theirs = Position { ..ours, ball: :them }
-      defended = Position { ..ours, phase: :offense }
-      at_line = Position { ..ours, phase: :one_free_throw }
-      expect is_close(solution.chance(ours), plain.possession(left, margin, true))
-      expect is_close(solution.chance(theirs), 1.0 - plain.possession(left, -margin, false))
-      expect is_close(solution.chance(defended), plain.defended(left, margin, true))
-      expect is_close(solution.chance(at_line), plain.line(1, left, margin, true))
-      expect_same_choices(solution, edit plain, left, margin)
+      position = Position { ..tied, margin }
+      options = solution.options(position)
+      expected = plain_choices(edit plain, position)
+      ours = expected.map(it => if position.ball == :us { it.chance } else { 1.0 - it.chance })
+      expect options.map(it => it.choice) == expected.map(it => it.choice)
+      for i, chance in ours { expect is_close(options[i].chance, chance, within) }
+
+      best = if position.chooser() == :us { ours.max() } else { ours.min() }
+      expect best is some(chance) and is_close(solution.chance(position), chance, within)
     }
   }
+}
+
+fn expect_agreement(setup: Setup, scope: Scope, widest: Int) {
+  solution = solve(setup, scope)
+  var plain = Plain(setup)
+  for left in 1..=scope.seconds { expect_same_choices(solution, edit plain, left, widest) }
 }
 
 test "short games agree with the plain model, whatever the rates" (
   setup: Setup,
+  asked: Scope,
   seconds: ShortClock,
 ) {
   set_time_limit(120s)
-  expect_agreement(setup, seconds, 4)
+  expect_agreement(setup, Scope { ..asked, seconds }, 4)
 }
 
 test "a whole minute agrees with the plain model, which has no safe lead" {
@@ -75,23 +97,24 @@ test "a whole minute agrees with the plain model, which has no safe lead" {
     late_foul: 9,
   }
 
-  expect_agreement(Setup {}, 60, 12)
+  expect_agreement(Setup {}, Scope { seconds: 60 }, 12)
   expect_agreement(
     Setup { them, timing: Timing { shot: 3, foul: 1, shot_clock: 14 }, overtime: 42 },
-    60,
+    Scope { seconds: 60, shot_clock: 9 },
     12,
   )
 }
 
-// Short games never meet the shot clock or the safe lead.
+// Short games never meet a full shot clock or the safe lead.
 test "a long game agrees with the plain model at every margin, whatever the rates" (
   setup: Setup,
+  asked: Scope,
   seconds: LongClock,
 ) {
   set_time_limit(120s)
-  solution = solve(setup, seconds)
+  solution = solve(setup, Scope { ..asked, seconds })
   var plain = Plain(setup, safe_lead: 25)
-  for margin in -24..=24 { expect_same_choices(solution, edit plain, seconds, margin) }
+  expect_same_choices(solution, edit plain, seconds, 24)
 }
 
 test "up three with one shot left, the chances are those worked out by hand" {
@@ -101,25 +124,26 @@ test "up three with one shot left, the chances are those worked out by hand" {
   // Defending, they tie 90% × 33% of the time, and win half of those games.
   // Fouling leaves one second, which a rebound uses up. So they need the late foul (4%) and all
   // three free throws (76%³). Our heave then wins 90% × 10%, and overtime settles the rest.
-  expect solve(setup, 5).options(position) == [
+  expect solve(setup, Scope { seconds: 5 }).options(position) == [
     Option { choice: :defend, chance: 851_500_000 },
     Option { choice: :foul, chance: 992_010_636 },
   ]
 }
 
 test "if the choices are equally good, the plain one is recommended" {
-  solution = solve(Setup {}, 4)
+  solution = solve(Setup {}, Scope { seconds: 4 })
   position = Position { seconds: 4, margin: 12, ball: :them, phase: :defense }
   expect solution.best(position) == Option { choice: :defend, chance: certain }
   expect solution.best(Position { ..position, seconds: 0 }) is none
 }
 
 test "a bigger lead never hurts" {
-  solution = solve(Setup {}, 30)
+  solution = solve(Setup {}, Scope { seconds: 30 })
   for seconds in 0..=30 {
     for margin in -12..12 {
       for ball in Side.all {
-        position = Position { seconds, margin, ball, phase: :defense }
+        shot_clock: ShotClockLeft? = if seconds > 24 { 24 } else { none }
+        position = Position { seconds, margin, ball, phase: :defense, shot_clock }
         expect solution.chance(position)
           <= solution.chance(Position { ..position, margin: margin + 1 })
       }

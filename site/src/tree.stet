@@ -22,9 +22,9 @@ pub data Branch {
   odds: Odds,
 }
 
-// The clock has been solved this far back, and any choice that has been made is on offer.
+// The position has been solved, and any choice that has been made is on offer.
 pub fn Fork.is_in(self, solution: Solution) -> Bool {
-  @position.seconds <= solution.seconds
+  solution.covers(@position)
     and (@chosen is not some(choice) or @position.choices(solution.setup.timing).has(choice))
 }
 
@@ -50,12 +50,12 @@ pub spec fn fork_at(setup: Setup, position: Position) -> Fork {
 // The tree begins with our choice, unless their best move is to foul before we can make it,
 // however little that gains them.
 pub fn root(solution: Solution, situation: Situation) -> Fork {
-  require situation.seconds <= solution.seconds
+  require situation.is_in(solution.scope)
   claim never panics
   claim result.is_in(solution)
 
   spec advice = advise(solution, situation)
-  spec here = situation.position()
+  spec here = situation.position(solution.setup.timing)
   spec foul_helps_them = advice.chance() < advice.best.chance
   claim result
     == Fork { position: if foul_helps_them { Position { ..here, phase: :defense } } else { here } }
@@ -63,7 +63,8 @@ pub fn root(solution: Solution, situation: Situation) -> Fork {
   claim worth(solution.setup, result) == advice.chance()
 
   is_fouled = advise(solution, situation).fouled_first is not none
-  Fork { position: if is_fouled { opening(situation) } else { situation.position() } }
+  timing = solution.setup.timing
+  Fork { position: if is_fouled { opening(situation, timing) } else { situation.position(timing) } }
 }
 
 pub fn branches(solution: Solution, fork: Fork) -> List<Branch> {
@@ -151,7 +152,7 @@ pub spec fn is_box_for_outcome(setup: Setup, outcome: Outcome, branch: Branch) -
 }
 
 fn by_choice(solution: Solution, from: Position) -> List<Branch> {
-  require from.seconds <= solution.seconds
+  require solution.covers(from)
   claim every branch in result {
     branch.step is :chose(choice)
       and branch.chance == true_chance_after(solution.setup, from, choice)
@@ -189,7 +190,7 @@ fn by_luck(solution: Solution, from: Position, choice: Choice) -> List<Branch> {
 
 // Defending and running the clock leave nothing to luck, so they lead straight to the next fork.
 fn after_choice(solution: Solution, from: Position, choice: Choice) -> Fork {
-  proved require from.seconds <= solution.seconds
+  proved require solution.covers(from)
   proved require from.choices(solution.setup.timing).has(choice)
   decreases (from.stage(), 0)
   spec setup = solution.setup
@@ -207,7 +208,7 @@ fn after_choice(solution: Solution, from: Position, choice: Choice) -> Fork {
 
 // A choice that's the only one isn't worth a fork of its own.
 fn next_fork(solution: Solution, position: Position) -> Fork {
-  require position.seconds <= solution.seconds
+  require solution.covers(position)
   decreases (position.stage(), 1)
   claim result.position.seconds <= position.seconds and result.is_in(solution)
   claim result == fork_at(solution.setup, position)

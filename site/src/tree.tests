@@ -1,3 +1,4 @@
+import ./scope { Scope }
 import ./setup { Setup }
 import ./solver { solve }
 
@@ -11,7 +12,7 @@ test "each box's chance is the average of the boxes after it" (
 ) {
   set_time_limit(120s)
   situation = Situation { ..asked, seconds }
-  solution = solve(setup, seconds)
+  solution = solve(setup, situation.scope())
   var fork = root(solution, situation), chance = advise(solution, situation).chance()
   for turn in turns {
     onward = branches(solution, fork)
@@ -26,7 +27,7 @@ test "each box's chance is the average of the boxes after it" (
 
 test "the rolls are shared out by the odds" {
   position = Position { seconds: 9, margin: 0, ball: :us, phase: :two_free_throws }
-  onward = branches(solve(Setup {}, 9), Fork { position, chosen: :try_to_make })
+  onward = branches(solve(Setup {}, Scope { seconds: 9 }), Fork { position, chosen: :try_to_make })
   expect rolled(onward, 0)?.step == Step.happened(:made_free_throw)
   expect rolled(onward, 759_999)?.step == Step.happened(:made_free_throw)
   expect rolled(onward, 760_000)?.step == Step.happened(:missed)

@@ -18,7 +18,7 @@ pub fn Pair.changes_call(self) -> Bool {
 // The numbers that can change the call come first, and then those that move our chance the most.
 pub fn try_all(setup: Setup, situation: Situation) -> List<Pair> {
   claim is_permutation(result.map(pair => pair.input), all_inputs)
-  spec announced = advise(solve(setup, situation.seconds), situation)
+  spec announced = advise(solve(setup, situation.scope()), situation)
   claim every pair in result { is_right_pair(setup, situation, announced, pair) }
 
   // The page shows only the top of the list, so the order is what keeps a flip from being hidden.
@@ -28,7 +28,7 @@ pub fn try_all(setup: Setup, situation: Situation) -> List<Pair> {
 
   claim never panics
 
-  usual = advise(solve(setup, situation.seconds), situation)
+  usual = advise(solve(setup, situation.scope()), situation)
   var pairs = all_inputs.map(input => {
     lower = try_one(setup, situation, usual, input, -nudge(input))
     higher = try_one(setup, situation, usual, input, nudge(input))
@@ -56,7 +56,7 @@ fn try_one(setup: Setup, situation: Situation, usual: Advice, input: Input, chan
 
   value = (input.value_in(setup) + change).clamp(input.low(), input.high())
   if value == input.value_in(setup) { return none }
-  advice = advise(solve(try input.set_in(setup, value), situation.seconds), situation)
+  advice = advise(solve(try input.set_in(setup, value), situation.scope()), situation)
   Trial { value, advice, changes_call: is_different(advice, usual) }
 }
 
@@ -106,7 +106,7 @@ spec fn is_right_trial(
   tried = trial else return false
   changed = input.set_in(setup, value) else return false
   tried.value == value
-    and tried.advice == advise(solve(changed, situation.seconds), situation)
+    and tried.advice == advise(solve(changed, situation.scope()), situation)
     and tried.changes_call == should_mark(changed, situation, usual, tried.advice)
 }
 
@@ -117,7 +117,7 @@ spec fn should_mark(changed: Setup, situation: Situation, usual: Advice, advice:
     return usual.expects_foul() != advice.expects_foul()
   }
 
-  here = situation.position()
+  here = situation.position(changed.timing)
   loss = true_chance(changed, here) - true_chance_after(changed, here, usual.best.choice)
   choices = here.choices(changed.timing)
   loss * 10_000 >= 5 * certain or (choices.size == 1 and choices[0] != usual.best.choice)

@@ -1,6 +1,8 @@
+import ./scope { Scope }
+
 test "a trial that ends in a toss-up doesn't count as changing the call" {
   situation = Situation { margin: 6, seconds: 16, turn: :theirs }
-  usual = advise(solve(Setup {}, 16), situation).best.choice
+  usual = advise(solve(Setup {}, Scope { seconds: 16 }), situation).best.choice
   others = try_all(Setup {}, situation)
     .flat_map(pair => [pair.lower, pair.higher].filter_map(trial => trial))
     .filter(trial => trial.advice.best.choice != usual)
@@ -10,7 +12,7 @@ test "a trial that ends in a toss-up doesn't count as changing the call" {
 
 test "a toss-up between two other choices does change the call" {
   situation = Situation { margin: -1, seconds: 58, turn: :ours }
-  expect advise(solve(Setup {}, 58), situation).best.choice == :run_clock
+  expect advise(solve(Setup {}, Scope { seconds: 58 }), situation).best.choice == :run_clock
   pair = try_all(Setup {}, situation).first_where(it => it.input == :span(:shot_clock))
   trial = pair?.lower else panic("the shot clock can be lower")
 
@@ -22,7 +24,7 @@ test "a toss-up between two other choices does change the call" {
 
 test "losing a choice that wins nothing doesn't change the call, if the rest win nothing too" {
   situation = Situation { margin: -12, seconds: 6, turn: :ours }
-  expect advise(solve(Setup {}, 6), situation).best.choice == :run_clock
+  expect advise(solve(Setup {}, Scope { seconds: 6 }), situation).best.choice == :run_clock
   pair = try_all(Setup {}, situation).first_where(it => it.input == :span(:shot))
   trial = pair?.higher else panic("a shot can take longer")
   expect trial.advice.options.map(it => it.choice) == [:shoot_two, :shoot_three]
