@@ -6,6 +6,8 @@ test "the page opens on the famous question" {
   tab = open_tab("/")
   expect tab.texts(css(".reading")) == ["Up 3", "0:20"]
   expect tab.texts(css(".verdict h2")) == ["Defend"]
+  expect tab.texts(css(".verdict li b")) == ["87.9%", "86.7%"]
+  tab.type("Shot clock reset", "24")
   expect tab.texts(css(".verdict li b")) == ["87.9%", "86.6%"]
   expect tab.is_visible("It beats “Foul” by 1.2 percentage points.")
 }
@@ -136,6 +138,7 @@ test "a team that's behind has to foul a leader who can hold the ball" {
 
 test "defending has a chance only if the shot clock makes the leader shoot" {
   tab = open_tab("/?game=-1_24_theirs")
+  tab.type("Shot clock reset", "30")
   expect tab.texts(css(".verdict li b")) == ["0%", "18.0%"]
   tab.type("Clock", "25")
   expect tab.texts(css(".verdict li b")) == ["9.2%", "18.1%"]

@@ -11,21 +11,22 @@ pub table Rate       | label: Str            | hint: Str {
   late_foul          | "Late fouls"          | "that give up three shots"
 }
 
-pub table Span | label: Str       | low: Int | high: Int {
-  shot         | "Getting a shot" | 1        | 12
-  foul         | "Fouling"        | 1        | 12
-  rebound      | "Rebounding"     | 0        | 5
-  shot_clock   | "Shot clock"     | 14       | 60
+pub table Span | label: Str         | low: Int | high: Int {
+  shot         | "Getting a shot"   | 1        | 12
+  foul         | "Fouling"          | 1        | 12
+  rebound      | "Rebounding"       | 0        | 5
+  shot_clock   | "Shot clock"       | 14       | 60
+  reset        | "Shot clock reset" | 14       | 60
 }
 
 pub type Input = rate(Side, Rate) | span(Span) | overtime
 
-// Links list their numbers in this order.
+// Links list their numbers in this order. The reset is last, since older links don't have it.
 pub const all_inputs: List<Input> = Side.all.flat_map(
   side => Rate.all.map(rate => Input.rate(side, rate))
 )
-  + Span.all.map(span => Input.span(span))
-  + [Input.overtime]
+  + Span.all.filter(span => span != :reset).map(span => Input.span(span))
+  + [Input.overtime, Input.span(:reset)]
 
 pub proof fn every_input_is_listed_once() {
   claim every input: Input { all_inputs.count(it => it == input) == 1 }
@@ -57,6 +58,7 @@ pub fn Input.value_in(self, setup: Setup) -> Int {
     :span(:foul) => setup.timing.foul
     :span(:rebound) => setup.timing.rebound
     :span(:shot_clock) => setup.timing.shot_clock
+    :span(:reset) => setup.timing.reset
     :overtime => setup.overtime
   }
 }
@@ -135,5 +137,6 @@ fn with_span(timing: Timing, span: Span, value: Int) -> Timing {
     :foul => Timing { ..timing, foul: value }
     :rebound => Timing { ..timing, rebound: value }
     :shot_clock => Timing { ..timing, shot_clock: value }
+    :reset => Timing { ..timing, reset: value }
   }
 }

@@ -9,12 +9,12 @@ test "each input names its own number" {
       turnover: 6,
       late_foul: 7,
     },
-    timing: Timing { shot: 8, foul: 9, rebound: 0, shot_clock: 30 },
+    timing: Timing { shot: 8, foul: 9, rebound: 0, shot_clock: 30, reset: 17 },
     overtime: 11,
   }
 
   expect Rate.all.map(rate => Input.rate(:us, rate).value_in(setup)) == [1, 2, 3, 4, 5, 6, 7]
   expect Input.rate(:them, :two).value_in(setup) == 50
-  expect Span.all.map(span => Input.span(span).value_in(setup)) == [8, 9, 0, 30]
+  expect Span.all.map(span => Input.span(span).value_in(setup)) == [8, 9, 0, 30, 17]
   expect Input.overtime.value_in(setup) == 11
 }

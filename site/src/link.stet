@@ -40,28 +40,34 @@ pub fn write_setup(setup: Setup) -> Text {
   all_inputs.map(input => "{input.value_in(setup)}").join("_")
 }
 
+// Older links have all but the last number, which is the reset.
+const older_size = 19
+
 pub fn read_setup(text: Str) -> Setup? {
   // A link is taken whole or not at all, so no number of a damaged one is left at its default.
   spec parts = text.parts('_')
   claim (result is not none)
-    == (parts.size == all_inputs.size and every i, input in all_inputs { fits(input, parts[i]) })
+    == (parts.size is 19 | 20 and every i, part in parts { fits(all_inputs[i], part) })
   claim if result is some(read) {
-    every i, input in all_inputs { parsed_int(parts[i]) == some(input.value_in(read)) }
+    every i, part in parts { parsed_int(part) == some(all_inputs[i].value_in(read)) }
   }
 
+  // When links had nineteen numbers, a rebound gave a full shot clock.
+  claim if parts.size == 19 and result is some(read) { read.timing.reset == read.timing.shot_clock }
   claim never panics
 
   numbers = text.split('_').list()
-  if numbers.size != all_inputs.size { return none }
+  if numbers.size != all_inputs.size and numbers.size != older_size { return none }
   var setup = Setup {}
-  for i, input in all_inputs {
+  for i, number in numbers {
     invariant every done in 0..i {
       parsed_int(parts[done]) == some(all_inputs[done].value_in(setup))
     }
 
-    setup = try input.set_in(setup, try numbers[i].to_int())
+    setup = try all_inputs[i].set_in(setup, try number.to_int())
   }
 
+  if numbers.size == older_size { setup.timing.reset = setup.timing.shot_clock }
   setup
 }
 
@@ -80,7 +86,7 @@ test "a link reads back as it was written" (situation: Situation, setup: Setup) 
   expect read_setup(write_setup(setup)) == setup
 }
 
-expect write_setup(Setup {}) == "50_33_76_28_14_10_4_50_33_76_28_14_10_4_5_2_1_24_50"
+expect write_setup(Setup {}) == "50_33_76_28_14_10_4_50_33_76_28_14_10_4_5_2_1_24_50_14"
 
 expect ["", "3_20", "13_20_ours", "3_0_ours", "3_2.5_ours", "3_20_mine"].all(
   it => read_situation(it) is none
@@ -88,6 +94,10 @@ expect ["", "3_20", "13_20_ours", "3_0_ours", "3_2.5_ours", "3_20_mine"].all(
 
 expect read_setup("50_33") is none
 expect read_setup("50_33_76_28_14_10_4_50_33_76_28_14_10_4_0_2_1_24_50") is none
+
+expect ["", "_50_13", "_50_61", "_50_", "_50_14_14"].all(
+  ending => read_setup("50_33_76_28_14_10_4_50_33_76_28_14_10_4_5_2_1_24{ending}") is none
+)
 
 // The round trip would still hold if the order changed, but links that have been sent would not.
 test "each number keeps its place in a link" {
@@ -111,7 +121,9 @@ test "each number keeps its place in a link" {
     late_foul: 27,
   }
 
-  timing = Timing { shot: 8, foul: 9, rebound: 0, shot_clock: 30 }
-  expect read_setup("1_2_3_4_5_6_7_21_22_23_24_25_26_27_8_9_0_30_11")
+  timing = Timing { shot: 8, foul: 9, rebound: 0, shot_clock: 30, reset: 17 }
+  expect read_setup("1_2_3_4_5_6_7_21_22_23_24_25_26_27_8_9_0_30_11_17")
     == Setup { us, them, timing, overtime: 11 }
+  expect read_setup("1_2_3_4_5_6_7_21_22_23_24_25_26_27_8_9_0_30_11")
+    == Setup { us, them, timing: Timing { ..timing, reset: 30 }, overtime: 11 }
 }

@@ -101,7 +101,7 @@ pub fn Plain.free_throws(edit self, shots: Int, now: Moment) -> List<Weighed> {
 
 fn Plain.rebound(edit self, rate: Int, now: Moment) -> F64 {
   caught = now.after(@setup.timing.rebound)
-  kept = @possession(Moment { ..caught, shot_clock: @setup.timing.shot_clock })
+  kept = @possession(Moment { ..caught, shot_clock: @reset() })
   share(rate) * kept + (1.0 - share(rate)) * @give_up(caught)
 }
 
@@ -123,6 +123,8 @@ fn Moment.after(self, seconds: Int) -> Moment {
 }
 
 fn Moment.scoring(self, points: Int) -> Moment { Moment { ..self, lead: @lead + points } }
+
+fn Plain.reset(self) -> Int { min(@setup.timing.reset, @setup.timing.shot_clock) }
 
 fn Plain.is_settled(self, lead: Int) -> Bool { @safe_lead is some(safe) and lead.abs() >= safe }
 

@@ -142,10 +142,9 @@ fn outcome(
   scored = if from.ball == :us { event.points } else { -event.points }
   seconds = max(from.seconds - taken, 0)
   ball = ball_after(from.ball, event, phase)
-  left = if ball != from.ball or event == :offensive_rebound {
-    setup.timing.shot_clock
-  } else {
-    from.lower_clock() - taken
+  left = match event {
+    :offensive_rebound => setup.timing.counted(setup.timing.reset)
+    else => if ball == from.ball { from.lower_clock() - taken } else { setup.timing.shot_clock }
   }
 
   next = Position {

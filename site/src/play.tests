@@ -20,7 +20,7 @@ const game = Setup {
     turnover: 20,
     late_foul: 7,
   },
-  timing: Timing { shot: 5, foul: 2, rebound: 1, shot_clock: 24 },
+  timing: Timing { shot: 5, foul: 2, rebound: 1, shot_clock: 24, reset: 16 },
 }
 
 fn at(
@@ -140,7 +140,7 @@ test "a choice is offered only if the shot clock has time for it too" {
 test "a shot that the shot clock hurries takes the time that's left, and is rebounded as usual" {
   expect results(at(40, 0, :us, :offense, shot_clock: 2), :shoot_two) == [
     (:made_two, 180_000, at(38, 2, :them, :defense, shot_clock: 24)),
-    (:offensive_rebound, 180_000, at(37, 0, :us, :defense, shot_clock: 24)),
+    (:offensive_rebound, 180_000, at(37, 0, :us, :defense, shot_clock: 16)),
     (:defensive_rebound, 540_000, at(37, 0, :them, :defense, shot_clock: 24)),
     (:turnover, 100_000, at(38, 0, :them, :defense, shot_clock: 24)),
   ]
@@ -159,4 +159,13 @@ test "the rebounds of a hurried shot are each less than a millionth off, and the
 test "the shot clock is off at the line" {
   expect results(at(40, 3, :them, :defense, shot_clock: 8), :foul)[0].2
     == at(38, 3, :them, :two_free_throws)
+}
+
+test "any offensive rebound sets the shot clock to the reset, which is no more than a full one" {
+  (reset, left) = each((16, 16), (30, 24))
+  setup = Setup { ..game, timing: Timing { ..game.timing, reset } }
+  expect results(at(50, 0, :us, :offense, shot_clock: 24), :shoot_two, setup: setup)[1].2
+    == at(44, 0, :us, :defense, shot_clock: left)
+  expect results(at(50, 0, :us, :one_free_throw), :miss_on_purpose, setup: setup)[1].2
+    == at(49, 0, :us, :defense, shot_clock: left)
 }

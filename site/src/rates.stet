@@ -35,6 +35,11 @@ pub view Rates() {
         "A foul has to beat the shot, so it's counted as {@timing.shot} s."
       </p>
     }
+    if @timing.reset > @timing.shot_clock {
+      <p class="alert warning">
+        "A reset can't be more than a full shot clock, so it's counted as {@timing.shot_clock} s."
+      </p>
+    }
   </aside>
 }
 

@@ -25,7 +25,7 @@ test "text that isn't a number in range is explained, and changes nothing" {
     tab = open_tab("/")
     tab.type("Their threes", text)
     expect tab.texts(css(".field small")) == ["Enter a whole number from 0 to 100."]
-    expect tab.texts(css(".verdict li b")) == ["87.9%", "86.6%"]
+    expect tab.texts(css(".verdict li b")) == ["87.9%", "86.7%"]
     tab.focus("Our threes")
     expect tab.value("Their threes") == "33" and tab.count(css(".field small")) == 0
   }
@@ -51,6 +51,19 @@ test "a foul that's slower than a shot is pointed out" {
   expect tab.count(css(".alert")) == 0
   tab.type("Fouling", "6")
   expect tab.texts(css(".alert")) == ["A foul has to beat the shot, so it's counted as 5 s."]
+}
+
+test "the shot clock reset starts at 14, and counts as no more than the shot clock's length" {
+  tab = open_tab("/?game=0_30_ours")
+  expect tab.value("Shot clock reset") == "14" and tab.is_visible("The call · we win 56.2%")
+  tab.type("Shot clock reset", "24")
+  expect tab.is_visible("The call · we win 56.5%") and tab.count(css(".alert")) == 0
+  tab.type("Shot clock reset", "60")
+  expect tab.is_visible("The call · we win 56.5%")
+  expect tab.texts(css(".alert"))
+    == ["A reset can't be more than a full shot clock, so it's counted as 24 s."]
+  tab.type("Shot clock reset", "13")
+  expect tab.texts(css(".field small")) == ["Enter a whole number from 14 to 60."]
 }
 
 test "a reset can be undone" {

@@ -133,7 +133,8 @@ spec fn seconds_for(setup: Setup, from: Position, event: Event) -> Int {
 
 spec fn shot_clock_after(setup: Setup, from: Position, outcome: Outcome) -> Int {
   if outcome.next.ball != from.ball { return setup.timing.shot_clock }
-  if outcome.event == :offensive_rebound { return setup.timing.shot_clock }
+  reset = min(setup.timing.reset, setup.timing.shot_clock)
+  if outcome.event == :offensive_rebound { return reset }
   (from.shot_clock else from.seconds) - seconds_for(setup, from, outcome.event)
 }
 

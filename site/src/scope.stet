@@ -11,8 +11,9 @@ pub data Scope { seconds: Seconds, shot_clock: ShotClockLeft? = none }
 pub fn Scope.has(self, timing: Timing, position: Position) -> Bool {
   if position.seconds > @seconds { return false }
   match position.phase {
-    :defense | :offense =>
-      reads(position, timing.shot_clock) or reads(position, timing.counted(@shot_clock))
+    :defense | :offense => reads(position, timing.shot_clock)
+      or reads(position, timing.counted(@shot_clock))
+      or reads(position, timing.counted(timing.reset))
     :late_defense | :must_shoot => reads(position, timing.shot)
     :one_free_throw | :two_free_throws | :three_free_throws => position.shot_clock is none
   }

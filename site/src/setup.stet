@@ -31,6 +31,8 @@ pub data Timing {
   foul: PlaySeconds = 2,
   rebound: ReboundSeconds = 1,
   shot_clock: ShotClock = 24,
+  // What an offensive rebound sets the shot clock to.
+  reset: ShotClock = 14,
 }
 
 // A foul has to get there before the shot does, so it never takes longer than one.

@@ -19,7 +19,7 @@ test "a link that's copied straight after a change has that change" {
   tab.type("Margin", "-1")
   tab.type("Shot clock", "30")
   tab.click("Copy link")
-  query = "?game=-1_20_theirs_full&numbers=50_33_76_28_14_10_4_50_33_76_28_14_10_4_5_2_1_30_50"
+  query = "?game=-1_20_theirs_full&numbers=50_33_76_28_14_10_4_50_33_76_28_14_10_4_5_2_1_30_50_14"
   expect (tab.copied() else "").ends_with("/{query}")
   expect open_tab("/{query}", browser: "friend").value("Shot clock") == "30"
 }
@@ -51,4 +51,16 @@ test "the warning of a damaged link waits to be read, even in a tab that's out o
 test "a link that's edited by hand is taken, with no warning" {
   tab = open_tab("/?game=3_20_theirs&numbers=50_33_76_28_14_10_4_50_33_76_28_14_10_4_5_2_1_24_5")
   expect tab.value("We win overtime") == "5" and tab.count(css(".toast")) == 0
+}
+
+test "a link with nineteen numbers has a reset as long as its shot clock, and no warning" {
+  older = "/?game=0_30_ours&numbers=50_33_76_28_14_10_4_50_33_76_28_14_10_4_5_2_1_24_50"
+  tab = open_tab(older)
+  expect tab.value("Shot clock reset") == "24" and tab.count(css(".toast, .alert")) == 0
+  expect tab.texts(css(".verdict .eyebrow, .verdict h2"))
+    == ["The call · we win 56.5%", "Quick two"]
+  tab.visit("{older}_14")
+  expect tab.value("Shot clock reset") == "14" and tab.count(css(".toast, .alert")) == 0
+  expect tab.texts(css(".verdict .eyebrow, .verdict h2"))
+    == ["The call · we win 56.2%", "Run down the clock"]
 }

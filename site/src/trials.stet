@@ -45,9 +45,9 @@ pub fn try_all(setup: Setup, situation: Situation) -> List<Pair> {
 }
 
 table nudge(input: Input) -> Int {
-  :span(:shot_clock) => 6
-  :span(_)           => 1
-  else               => 10
+  :span(:shot_clock | :reset) => 6
+  :span(_)                    => 1
+  else                        => 10
 }
 
 fn try_one(setup: Setup, situation: Situation, usual: Advice, input: Input, change: Int) -> Trial? {
@@ -80,10 +80,11 @@ spec fn is_marked(pair: Pair) -> Bool {
     or (pair.higher is some(higher) and higher.changes_call)
 }
 
-// A percentage is tried ten points either way, the shot clock six seconds, and any other time one.
+// A percentage is tried ten points either way, the shot clock and its reset six seconds, and any
+// other time one.
 spec fn is_right_pair(setup: Setup, situation: Situation, usual: Advice, pair: Pair) -> Bool {
   input = pair.input
-  step = if input == :span(:shot_clock) { 6 } else if input is :span(_) { 1 } else { 10 }
+  step = if input is :span(:shot_clock | :reset) { 6 } else if input is :span(_) { 1 } else { 10 }
   (lower, higher) = (max(pair.value - step, input.low()), min(pair.value + step, input.high()))
   swing = (pair.higher?.advice else usual).chance() - (pair.lower?.advice else usual).chance()
   pair.value == input.value_in(setup)

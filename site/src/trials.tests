@@ -1,4 +1,5 @@
 import ./scope { Scope }
+import ./setup { Timing }
 
 test "a trial that ends in a toss-up doesn't count as changing the call" {
   situation = Situation { margin: 6, seconds: 16, turn: :theirs }
@@ -12,8 +13,9 @@ test "a trial that ends in a toss-up doesn't count as changing the call" {
 
 test "a toss-up between two other choices does change the call" {
   situation = Situation { margin: -1, seconds: 58, turn: :ours }
-  expect advise(solve(Setup {}, Scope { seconds: 58 }), situation).best.choice == :run_clock
-  pair = try_all(Setup {}, situation).first_where(it => it.input == :span(:shot_clock))
+  setup = Setup { timing: Timing { reset: 24 } }
+  expect advise(solve(setup, Scope { seconds: 58 }), situation).best.choice == :run_clock
+  pair = try_all(setup, situation).first_where(it => it.input == :span(:shot_clock))
   trial = pair?.lower else panic("the shot clock can be lower")
 
   // With 18 seconds on the shot clock, both quick shots beat running it down by 1.8 points.
@@ -29,4 +31,10 @@ test "losing a choice that wins nothing doesn't change the call, if the rest win
   trial = pair?.higher else panic("a shot can take longer")
   expect trial.advice.options.map(it => it.choice) == [:shoot_two, :shoot_three]
   expect not trial.changes_call
+}
+
+test "the reset is tried six seconds either way" {
+  pairs = try_all(Setup { timing: Timing { reset: 21 } }, Situation { seconds: 2 })
+  pair = pairs.first_where(it => it.input == :span(:reset))
+  expect pair?.lower?.value == 15 and pair?.higher?.value == 27
 }

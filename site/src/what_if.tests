@@ -14,11 +14,11 @@ test "the trials for a last shot are those worked out by hand" {
   expect tab.texts(css("tbody tr:nth-child(2) td"))
     == ["Getting a shot now 5s", "At 4s Quick three 14.9%", "At 6s Quick three 9.9%"]
   expect tab.is_visible(
-    "For 1 of the 19 numbers, a change below flips the call. Pick one to apply it."
+    "For 1 of the 20 numbers, a change below flips the call. Pick one to apply it."
   )
   expect tab.count(css("tbody tr")) == 5
-  tab.click("Show all 19")
-  expect tab.count(css("tbody tr")) == 19
+  tab.click("Show all 20")
+  expect tab.count(css("tbody tr")) == 20
 }
 
 test "a trial can be applied, and the table is out of use until it has caught up" {
@@ -51,6 +51,7 @@ test "a number isn't tried past its limit" {
 
 test "a number is marked if it leaves the call behind, even where the two that pass it are level" {
   tab = open_tab("/?game=-1_58_ours")
+  tab.type("Shot clock reset", "24")
   wait(1s)
   expect tab.texts(css(".verdict h2")) == ["Run down the clock"]
   expect tab.texts(css(".changed")).has("At 18s Quick two 43.3%")
@@ -79,19 +80,19 @@ test "a foul that gains them next to nothing doesn't flip the call" {
   wait(1s)
   expect tab.texts(css(".verdict h2")) == ["Quick three"]
   expect tab.is_visible("The call holds through each of these changes. Pick one to apply it.")
-  tab.click("Show all 19")
+  tab.click("Show all 20")
   expect not tab.has_text(css("tbody"), "Expect a foul") and tab.count(css(".result.fouled")) == 0
 }
 
 test "a trial says that nothing wins, unless its change gives a choice some chance" {
   tab = open_tab("/?game=-1_3_theirs")
   wait(1s)
-  tab.click("Show all 19")
+  tab.click("Show all 20")
 
   // They use up the last second by missing on purpose, unless the foul or the rebound is quicker.
   expect tab.texts(css(".changed b")) == ["Foul", "Foul"]
-  expect tab.texts(css(".result:not(.changed) b")) == List.filled(36, "Nothing wins")
-  expect tab.count(css(".result.lost")) == 36
+  expect tab.texts(css(".result:not(.changed) b")) == List.filled(37, "Nothing wins")
+  expect tab.count(css(".result.lost")) == 37
 }
 
 test "a trial that takes away our last chance is marked only if there's no longer time to foul" {
