@@ -1,8 +1,10 @@
+import ./link { read_situation }
 import ./plain { Moment, Plain, Weighed }
 import ./scope { Scope }
 import ./setup { Setup }
 import ./situation { Turn, max_margin }
 import ./solver { solve }
+import ./words
 
 fn is_close(chance: Chance, expected: F64, within: F64) -> Bool {
   (F64(chance) / 1e9 - expected).abs() < within
@@ -16,6 +18,8 @@ fn moment(setup: Setup, situation: Situation) -> Moment {
     shot_clock: min(situation.shot_clock else full, full),
     lead: if is_us { situation.margin } else { -situation.margin },
     is_us,
+    our_fouls: situation.fouls.us,
+    their_fouls: situation.fouls.them,
   }
 }
 
@@ -85,4 +89,36 @@ test "with the usual rates, every square agrees with the plain model" {
       expect_same_advice(solution, edit plain, situation)
     }
   }
+}
+
+// The owner's cases. Each gives the call, our chance, and each choice's, in thousandths of a
+// percent.
+fn answer(game: Str) -> Text {
+  situation = read_situation(game) else panic("the game is refused")
+  advice = advise(solve(Setup {}, situation.scope()), situation)
+  chances = advice.options.map(it => thousandths(it.chance)).join(" ")
+  "{words.call(advice, situation.turn.phase)} {thousandths(advice.chance())}: {chances}"
+}
+
+fn thousandths(chance: Chance) -> Text { (F64(chance) / 1e7).to_fixed(3) }
+
+test answer {
+  "-2_22_theirs_full_0_0" => "Foul 8.592: 0.000 8.592"
+  "-2_22_theirs_8_0_0"    => "Defend 12.036: 12.036 8.592"
+  "1_20_ours_20_0_0"      => "Expect a foul 82.808: 100.000 74.110 72.125"
+  "1_20_ours_19_0_0"      => "Expect a foul 82.808: 90.799 74.110 72.125"
+  "0_20_ours_2_0_0"       => "Quick two 46.366: 46.366 45.464"
+  "0_20_theirs_1_0_0"     => "Defend 57.430: 57.430"
+  "1_6_theirs_full_0_0"   => "Defend 55.000: 55.000 48.964"
+  "1_6_theirs_full_1_0"   => "Foul 62.757: 59.050 62.757"
+  "1_6_theirs_full_2_0"   => "Foul 77.588: 59.050 77.588"
+  "-1_5_ours_full_0_0"    => "Quick two 45.000: 45.000 29.700"
+  "-1_5_ours_full_0_1"    => "Expect a foul 28.900: 45.000 29.700"
+  "-1_8_theirs_full_0_0"  => "Foul 12.455: 0.000 12.455"
+  "-1_8_theirs_full_1_0"  => "Foul 9.201: 0.000 9.201"
+  "-1_8_theirs_full_2_0"  => "Foul 5.740: 0.000 5.740"
+  "-1_4_theirs_full_1_0"  => "Nothing wins 0.000: 0.000 0.000"
+  "-1_15_theirs_6_1_0"    => "Defend 22.634: 22.634 15.241"
+  "0_30_ours_full_0_0"    => "Run down the clock 56.236: 56.236 55.209 53.046"
+  "-3_45_ours_9_2_1"      => "Quick three 18.261: 18.171 14.417 18.261"
 }

@@ -2,6 +2,7 @@
 import ./advice { Advice, advise }
 import ./model { true_chance }
 import ./position { Choice }
+import ./scope { Scope }
 import ./situation { Lead, Situation, TimeLeft, Turn }
 import ./solver { Solution }
 
@@ -28,13 +29,20 @@ pub fn Cell.flips_from(self, neighbor: Cell) -> Bool {
   @call() is some(mine) and neighbor.call() is some(other) and mine != other
 }
 
-// One margin's cells, from the last second backward. All have the shot clock that was solved for.
+// Every square has the shot clock and the fouls to give that were solved for.
+pub fn square(scope: Scope, margin: Lead, seconds: TimeLeft, turn: Turn) -> Situation {
+  claim result.margin == margin and result.seconds == seconds and result.turn == turn
+  claim result.shot_clock == scope.shot_clock and result.fouls == scope.fouls
+
+  Situation { margin, seconds, turn, shot_clock: scope.shot_clock, fouls: scope.fouls }
+}
+
+// One margin's cells, from the last second backward.
 pub fn row(solution: Solution, turn: Turn, margin: Lead, seconds: TimeLeft) -> List<Cell> {
   require seconds <= solution.scope.seconds
-  spec scope = solution.scope
   claim result.size == seconds
   claim every i, cell in result {
-    cell.situation == Situation { margin, seconds: i + 1, turn, shot_clock: scope.shot_clock }
+    cell.situation == square(solution.scope, margin, i + 1, turn)
       and cell.advice.best.chance
         == true_chance(solution.setup, cell.situation.position(solution.setup.timing))
   }
@@ -43,7 +51,7 @@ pub fn row(solution: Solution, turn: Turn, margin: Lead, seconds: TimeLeft) -> L
   claim every cell in result { cell.advice == advise(solution, cell.situation) }
 
   List.filled_by(seconds, i => {
-    situation = Situation { margin, seconds: i + 1, turn, shot_clock: solution.scope.shot_clock }
+    situation = square(solution.scope, margin, i + 1, turn)
     Cell { situation, advice: advise(solution, situation) }
   })
 }
@@ -55,12 +63,8 @@ pub fn rows(solution: Solution, turn: Turn, zoom: Zoom) -> List<List<Cell>> {
   claim result.size == 2 * zoom.margin + 1
   claim every i, cells in result {
     cells.size == zoom.seconds and every j, cell in cells {
-      cell.situation == Situation {
-        margin: zoom.margin - i,
-        seconds: j + 1,
-        turn,
-        shot_clock: solution.scope.shot_clock,
-      } and cell.advice == advise(solution, cell.situation)
+      cell.situation == square(solution.scope, zoom.margin - i, j + 1, turn)
+        and cell.advice == advise(solution, cell.situation)
     }
   }
 

@@ -1,26 +1,35 @@
 // Writes an analysis as the parts of a link, and reads it back.
 import ./input { Input, all_inputs }
+import ./position { FoulCount, Fouls }
 import ./setup { Setup, ShotClockLeft, Team, Timing }
 import ./situation { Lead, Situation, TimeLeft, Turn }
 
-// Such as "3_20_theirs_full", or "3_20_theirs_8" with eight seconds on the shot clock.
+// Such as "3_20_theirs_full_0_0". The last three are the shot clock, our fouls to give and theirs.
 pub fn write_situation(situation: Situation) -> Text {
   shot_clock = if situation.shot_clock is some(left) { "{left}" } else { "full" }
-  "{situation.margin}_{situation.seconds}_{situation.turn.name}_{shot_clock}"
+  (turn, fouls) = (situation.turn.name, situation.fouls)
+  "{situation.margin}_{situation.seconds}_{turn}_{shot_clock}_{fouls.us}_{fouls.them}"
 }
 
 pub fn read_situation(text: Str) -> Situation? {
+  spec parts = text.parts('_')
+  claim result is none or parts.size is 3 | 6
+
+  // When links had three parts, the shot clock was full and there were no fouls to give.
+  claim if parts.size == 3 and result is some(read) {
+    read.shot_clock is none and read.fouls == Fouls { us: 0, them: 0 }
+  }
+
   claim never panics
 
   match text.split('_').list() {
-    // Older links stop after the turn.
     [margin, seconds, turn] => read_game(margin, seconds, turn)
-    [margin, seconds, turn, shot_clock] => Situation {
+    [margin, seconds, turn, left, us, them] => Situation {
       ..try read_game(margin, seconds, turn),
-      shot_clock: if shot_clock == "full" {
-        none
-      } else {
-        try ShotClockLeft.of(try shot_clock.to_int())
+      shot_clock: if left == "full" { none } else { try ShotClockLeft.of(try left.to_int()) },
+      fouls: Fouls {
+        us: try FoulCount.of(try us.to_int()),
+        them: try FoulCount.of(try them.to_int()),
       },
     }
     else => none
@@ -91,6 +100,18 @@ expect write_setup(Setup {}) == "50_33_76_28_14_10_4_50_33_76_28_14_10_4_5_2_1_2
 expect ["", "3_20", "13_20_ours", "3_0_ours", "3_2.5_ours", "3_20_mine"].all(
   it => read_situation(it) is none
 )
+
+expect ["8", "8_0", "8_0_0_0", "0_0_0", "61_0_0", "Full_0_0", "_0_0", "full_3_0", "full_0_-1"].all(
+  ending => read_situation("0_30_ours_{ending}") is none
+)
+
+test "each part of a game keeps its place in a link" {
+  game = Situation { margin: -2, seconds: 22, turn: :theirs }
+  expect write_situation(game) == "-2_22_theirs_full_0_0"
+  expect read_situation("-2_22_theirs") == game
+  expect read_situation("-2_22_theirs_60_1_2")
+    == Situation { ..game, shot_clock: 60, fouls: Fouls { us: 1, them: 2 } }
+}
 
 expect read_setup("50_33") is none
 expect read_setup("50_33_76_28_14_10_4_50_33_76_28_14_10_4_0_2_1_24_50") is none

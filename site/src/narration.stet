@@ -69,6 +69,7 @@ table happening(event: Event, shooter: Side) -> Text {
   :no_foul           | _ => "No foul"
   :clock_run_down    | _ => "The clock runs"
   :fouled            | _ => "Clean foul"
+  :foul_to_give      | _ => "Foul to give, no free throws"
   :fouled_on_three   | _ => "Late foul, on a three"
   :made_two          | _ => "The two is good"
   :made_three        | _ => "The three is good"

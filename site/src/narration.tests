@@ -42,6 +42,7 @@ test "each event has its own words" {
     "No foul",
     "The clock runs",
     "Clean foul",
+    "Foul to give, no free throws",
     "Late foul, on a three",
     "The two is good",
     "The three is good",

@@ -8,7 +8,14 @@ pub type Plain { setup: Setup, safe_lead: Int?, known: Map<Moment, F64> = Map() 
 pub fn Plain.new(setup: Setup, safe_lead: Int? = none) -> Plain { Plain { setup, safe_lead } }
 
 // The game as the team with the ball sees it. Here the shot clock is never switched off.
-pub data Moment { left: Int, shot_clock: Int, lead: Int, is_us: Bool }
+pub data Moment {
+  left: Int,
+  shot_clock: Int,
+  lead: Int,
+  is_us: Bool,
+  our_fouls: Int,
+  their_fouls: Int,
+}
 
 // Each method gives the winning chance of the team with the ball. Those that return a list give it
 // for each choice.
@@ -53,9 +60,22 @@ fn Plain.defenses(edit self, if_defended: F64, now: Moment) -> List<Weighed> {
   fouled = now.after(min(@setup.timing.foul, @setup.timing.shot))
   if fouled.left <= 0 or fouled.shot_clock < 0 { return [defend] }
   late = if now.lead < 0 { share(@rates(not now.is_us).late_foul) } else { 0.0 }
-  three_shots = @line(3, fouled)
-  two_shots = @line(2, fouled)
-  [defend, Weighed { choice: :foul, chance: late * three_shots + (1.0 - late) * two_shots }]
+  has_one = (if now.is_us { now.their_fouls } else { now.our_fouls }) > 0
+  whistled = if not has_one {
+    fouled
+  } else if now.is_us {
+    Moment { ..fouled, their_fouls: now.their_fouls - 1 }
+  } else {
+    Moment { ..fouled, our_fouls: now.our_fouls - 1 }
+  }
+
+  clean = if has_one {
+    @possession(Moment { ..whistled, shot_clock: max(whistled.shot_clock, @reset()) })
+  } else {
+    @line(2, whistled)
+  }
+
+  [defend, Weighed { choice: :foul, chance: late * @line(3, whistled) + (1.0 - late) * clean }]
 }
 
 pub fn Plain.shots(edit self, now: Moment) -> List<Weighed> {

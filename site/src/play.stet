@@ -1,5 +1,5 @@
 // What can come of each choice, and how likely it is.
-import ./position { Choice, Phase, Position, shot_clock_if_on }
+import ./position { Choice, Fouls, Phase, Position, shot_clock_if_on }
 import ./setup { Percent, Setup, Side }
 
 // Odds are counted in millionths, so that the product of three percentages is exact.
@@ -12,6 +12,7 @@ pub table Event     | points: Int {
   no_foul           | 0
   clock_run_down    | 0
   fouled            | 0
+  foul_to_give      | 0
   fouled_on_three   | 0
   made_two          | 2
   made_three        | 3
@@ -36,6 +37,11 @@ pub fn outcomes(setup: Setup, from: Position, choice: Choice) -> List<Outcome> {
   claim every outcome in result {
     outcome.next.margin - from.margin
       == if from.ball == :us { outcome.event.points } else { -outcome.event.points }
+  }
+
+  // Fouls to give never come back.
+  claim every outcome in result {
+    outcome.next.fouls.us <= from.fouls.us and outcome.next.fouls.them <= from.fouls.them
   }
 
   // A team can't foul its way to the buzzer.
@@ -77,10 +83,13 @@ fn foul(setup: Setup, from: Position) -> List<Outcome> {
   is_behind = if from.ball == :us { from.margin < 0 } else { from.margin > 0 }
   late = if is_behind { setup.team(from.ball.other()).late_foul * one_percent } else { 0 }
   taken = setup.timing.time_to_foul()
-  [
-    outcome(setup, from, :fouled, sure - late, taken, :two_free_throws),
-    outcome(setup, from, :fouled_on_three, late, taken, :three_free_throws),
-  ]
+  clean = if from.has_foul_to_give() {
+    outcome(setup, from, :foul_to_give, sure - late, taken, :defense)
+  } else {
+    outcome(setup, from, :fouled, sure - late, taken, :two_free_throws)
+  }
+
+  [clean, outcome(setup, from, :fouled_on_three, late, taken, :three_free_throws)]
 }
 
 // Unless it can hold the ball to the buzzer, the offense leaves itself just enough time for a shot,
@@ -142,9 +151,10 @@ fn outcome(
   scored = if from.ball == :us { event.points } else { -event.points }
   seconds = max(from.seconds - taken, 0)
   ball = ball_after(from.ball, event, phase)
-  left = match event {
-    :offensive_rebound => setup.timing.counted(setup.timing.reset)
-    else => if ball == from.ball { from.lower_clock() - taken } else { setup.timing.shot_clock }
+  left = if ball == from.ball {
+    shot_clock_kept(setup, from, event, taken)
+  } else {
+    setup.timing.shot_clock
   }
 
   next = Position {
@@ -153,11 +163,36 @@ fn outcome(
     ball,
     phase,
     shot_clock: shot_clock_if_on(left, seconds, phase),
+    fouls: fouls_after(from, event),
   }
 
   Outcome { event, odds, next }
 }
 
 fn ball_after(ball: Side, event: Event, phase: Phase) -> Side {
-  if phase == :defense and event != :offensive_rebound { ball.other() } else { ball }
+  if phase == :defense and event is not :offensive_rebound | :foul_to_give {
+    ball.other()
+  } else {
+    ball
+  }
+}
+
+// What's on the shot clock if the ball hasn't changed hands.
+fn shot_clock_kept(setup: Setup, from: Position, event: Event, taken: Int) -> Int {
+  left = from.lower_clock() - taken
+  reset = setup.timing.counted(setup.timing.reset)
+  match event {
+    :offensive_rebound => reset
+    :foul_to_give => max(left, reset)
+    else => left
+  }
+}
+
+fn fouls_after(from: Position, event: Event) -> Fouls {
+  if event is not :foul_to_give | :fouled_on_three or not from.has_foul_to_give() {
+    return from.fouls
+  }
+
+  defense = from.ball.other()
+  from.fouls.with_count(defense, from.fouls.of(defense) - 1)
 }

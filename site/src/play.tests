@@ -169,3 +169,23 @@ test "any offensive rebound sets the shot clock to the reset, which is no more t
   expect results(at(50, 0, :us, :one_free_throw), :miss_on_purpose, setup: setup)[1].2
     == at(49, 0, :us, :defense, shot_clock: left)
 }
+
+test "any foul uses up a foul to give, and only a late one then gives free throws" {
+  from = Position { ..at(40, 3, :them, :defense, shot_clock: 24), fouls: Fouls { us: 2, them: 1 } }
+  fouls = Fouls { us: 1, them: 1 }
+  expect results(from, :foul) == [
+    (:foul_to_give, 960_000, Position { ..at(38, 3, :them, :defense, shot_clock: 22), fouls }),
+    (:fouled_on_three, 40_000, Position { ..at(38, 3, :them, :three_free_throws), fouls }),
+  ]
+}
+
+test "the offense's own fouls to give don't keep it from the line" {
+  from = Position { ..at(20, 3, :us, :defense), fouls: Fouls { us: 2 } }
+  expect results(from, :foul)[0]
+    == (:fouled, 1_000_000, Position { ..from, seconds: 18, phase: :two_free_throws })
+}
+
+test "a foul to give on the last of the shot clock starts play again, with the reset" {
+  late = Position { ..at(30, 0, :us, :late_defense, shot_clock: 2), fouls: Fouls { them: 1 } }
+  expect results(late, :foul)[0].2 == at(28, 0, :us, :defense, shot_clock: 16)
+}

@@ -34,6 +34,21 @@ pub type Choice =
   | try_to_make
   | miss_on_purpose
 
+pub const max_fouls = 2
+
+pub type FoulCount = Int where 0 <= it <= max_fouls
+
+// How many fouls each team has to give.
+pub data Fouls { us: FoulCount = 0, them: FoulCount = 0 }
+
+pub fn Fouls.of(self, side: Side) -> FoulCount {
+  if side == :us { @us } else { @them }
+}
+
+pub fn Fouls.with_count(self, side: Side, count: FoulCount) -> Fouls {
+  if side == :us { Fouls { ..self, us: count } } else { Fouls { ..self, them: count } }
+}
+
 pub data Position {
   seconds: Seconds,
   margin: Margin,
@@ -41,6 +56,7 @@ pub data Position {
   phase: Phase,
   // It's none while it's switched off.
   shot_clock: ShotClockLeft? = none,
+  fouls: Fouls = Fouls {},
 }
 
 // As in an arena, the shot clock is off at the line, and when it can't end before the game does.
@@ -52,6 +68,9 @@ pub fn shot_clock_if_on(left: Int, seconds: Seconds, phase: Phase) -> ShotClockL
 pub fn Position.lower_clock(self) -> Seconds { min(@shot_clock else @seconds, @seconds) }
 
 pub fn Position.is_over(self) -> Bool { @seconds == 0 or @margin.abs() >= safe_lead }
+
+// Of the team without the ball.
+pub fn Position.has_foul_to_give(self) -> Bool { @fouls.of(@ball.other()) > 0 }
 
 pub fn Position.chooser(self) -> Side {
   if @phase is :defense | :late_defense { @ball.other() } else { @ball }

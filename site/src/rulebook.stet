@@ -39,7 +39,7 @@ pub proof fn actions_take_their_time(setup: Setup, from: Position, choice: Choic
   }
 }
 
-// Between a change of hands and a rebound, the shot clock runs down with the game clock.
+// The shot clock is on just when the ball is in play and it would end before the game does.
 pub proof fn shot_clock_follows_the_play(setup: Setup, from: Position, choice: Choice) {
   require from.choices(setup.timing).has(choice)
   claim every outcome in outcomes(setup, from, choice) {
@@ -63,9 +63,30 @@ pub proof fn nobody_outlasts_the_shot_clock(setup: Setup, from: Position, choice
   claim every outcome in outcomes(setup, from, choice) {
     next = outcome.next
     next.ball != from.ball
-      or outcome.event == :offensive_rebound
+      or outcome.event is :offensive_rebound | :foul_to_give
       or is_free_throw(next.phase)
       or time_left(next) == time_left(from) - (from.seconds - next.seconds)
+  }
+}
+
+pub proof fn fouls_to_give_are_used_up(setup: Setup, from: Position, choice: Choice) {
+  require from.choices(setup.timing).has(choice)
+
+  // Any foul uses up one of the defense's, if it has one, and nothing else changes either team's.
+  spec all = outcomes(setup, from, choice)
+  spec (us, them) = (from.fouls.us, from.fouls.them)
+  spec has_one = if from.ball == :us { them > 0 } else { us > 0 }
+  claim every outcome in all {
+    used = if choice == :foul and has_one { 1 } else { 0 }
+    outcome.next.fouls.us == us - (if from.ball == :them { used } else { 0 })
+      and outcome.next.fouls.them == them - (if from.ball == :us { used } else { 0 })
+  }
+
+  // A clean foul gives free throws just when the defense has none.
+  claim if choice == :foul {
+    every outcome in all {
+      outcome.event == :fouled_on_three or is_free_throw(outcome.next.phase) == not has_one
+    }
   }
 }
 
@@ -88,7 +109,7 @@ spec fn can_follow(choice: Choice, event: Event) -> Bool {
   is_miss = event is :missed | :offensive_rebound | :defensive_rebound
   match choice {
     :defend => event == :no_foul
-    :foul => event is :fouled | :fouled_on_three
+    :foul => event is :fouled | :foul_to_give | :fouled_on_three
     :run_clock => event == :clock_run_down
     :shoot_two => is_miss or event is :made_two | :turnover
     :shoot_three => is_miss or event is :made_three | :turnover
@@ -109,7 +130,7 @@ spec fn restart(from: Position, event: Event) -> (Side, Phase)? {
     :made_free_throw | :missed if from.phase == :three_free_throws => (offense, :two_free_throws)
     :made_free_throw | :missed if from.phase == :two_free_throws => (offense, :one_free_throw)
     :missed => none
-    :offensive_rebound => (offense, :defense)
+    :offensive_rebound | :foul_to_give => (offense, :defense)
     :made_two | :made_three | :made_free_throw | :defensive_rebound | :turnover =>
       (defense, :defense)
   }
@@ -119,7 +140,7 @@ spec fn seconds_for(setup: Setup, from: Position, event: Event) -> Int {
   timing = setup.timing
   match event {
     :no_foul | :made_free_throw => 0
-    :fouled | :fouled_on_three => min(timing.foul, timing.shot)
+    :fouled | :foul_to_give | :fouled_on_three => min(timing.foul, timing.shot)
     :clock_run_down if lead(from) > 0 and from.seconds == time_left(from) => from.seconds
     :clock_run_down => time_left(from) - timing.shot
     :made_two | :made_three | :turnover => min(timing.shot, time_left(from))
@@ -135,7 +156,8 @@ spec fn shot_clock_after(setup: Setup, from: Position, outcome: Outcome) -> Int 
   if outcome.next.ball != from.ball { return setup.timing.shot_clock }
   reset = min(setup.timing.reset, setup.timing.shot_clock)
   if outcome.event == :offensive_rebound { return reset }
-  (from.shot_clock else from.seconds) - seconds_for(setup, from, outcome.event)
+  left = (from.shot_clock else from.seconds) - seconds_for(setup, from, outcome.event)
+  if outcome.event == :foul_to_give { max(left, reset) } else { left }
 }
 
 // A shot with part of the time that it needs keeps that part of its odds, and the rest go to the
@@ -177,7 +199,7 @@ spec fn millionths(setup: Setup, from: Position, choice: Choice, event: Event) -
 
   match event {
     :no_foul | :clock_run_down => 100 * 100 * 100
-    :fouled => (100 - late) * 100 * 100
+    :fouled | :foul_to_give => (100 - late) * 100 * 100
     :fouled_on_three => late * 100 * 100
     :turnover => offense.turnover * 100 * 100
     :made_two | :made_three | :made_free_throw => shoots * makes * 100

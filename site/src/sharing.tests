@@ -19,7 +19,8 @@ test "a link that's copied straight after a change has that change" {
   tab.type("Margin", "-1")
   tab.type("Shot clock", "30")
   tab.click("Copy link")
-  query = "?game=-1_20_theirs_full&numbers=50_33_76_28_14_10_4_50_33_76_28_14_10_4_5_2_1_30_50_14"
+  query =
+    "?game=-1_20_theirs_full_0_0&numbers=50_33_76_28_14_10_4_50_33_76_28_14_10_4_5_2_1_30_50_14"
   expect (tab.copied() else "").ends_with("/{query}")
   expect open_tab("/{query}", browser: "friend").value("Shot clock") == "30"
 }

@@ -1,5 +1,5 @@
 // The question that an analyst asks: a score, a clock, and a decision that's ours to make.
-import ./position { Phase, Position, max_seconds, shot_clock_if_on }
+import ./position { Fouls, Phase, Position, max_seconds, shot_clock_if_on }
 import ./scope { Scope }
 import ./setup { ShotClockLeft, Side, Timing }
 
@@ -20,18 +20,21 @@ pub data Situation {
   turn: Turn = :theirs,
   // It's as it was entered, and none means full.
   shot_clock: ShotClockLeft? = none,
+  fouls: Fouls = Fouls {},
 }
 
 // What has to be solved to answer it.
-pub fn Situation.scope(self) -> Scope { Scope { seconds: @seconds, shot_clock: @shot_clock } }
+pub fn Situation.scope(self) -> Scope {
+  Scope { seconds: @seconds, shot_clock: @shot_clock, fouls: @fouls }
+}
 
 pub fn Situation.is_in(self, scope: Scope) -> Bool {
-  @seconds <= scope.seconds and @shot_clock == scope.shot_clock
+  @seconds <= scope.seconds and @shot_clock == scope.shot_clock and @fouls == scope.fouls
 }
 
 pub fn Situation.position(self, timing: Timing) -> Position {
   claim result.chooser() == :us and not result.is_over()
-  claim result.margin == @margin and result.seconds == @seconds
+  claim result.margin == @margin and result.seconds == @seconds and result.fouls == @fouls
   claim match @turn {
     :theirs => result.ball == :them and result.phase == :defense
     :ours => result.ball == :us and result.phase == :offense
@@ -53,5 +56,6 @@ pub fn Situation.position(self, timing: Timing) -> Position {
     ball: @turn.ball,
     phase: @turn.phase,
     shot_clock: shot_clock_if_on(timing.counted(@shot_clock), @seconds, @turn.phase),
+    fouls: @fouls,
   }
 }

@@ -3,7 +3,7 @@ import ./model {
   Chance, best_of, certain, holding_wins, true_chance, true_chance_after, weighted_sum,
 }
 import ./play { outcomes, sure }
-import ./position { Choice, Margin, Phase, Position, max_seconds, safe_lead }
+import ./position { Choice, Fouls, Margin, Phase, Position, max_fouls, max_seconds, safe_lead }
 import ./scope { Scope, play_stays_in_scope }
 import ./setup { Setup, ShotClockLeft, Side }
 
@@ -13,6 +13,11 @@ const margins = 2 * widest_margin + 1
 // The shot clock is off, or else it's below the game clock.
 const readings = max_seconds
 const rows_in_a_stage = 2 * readings
+const rows_in_a_second = Phase.all.size * rows_in_a_stage
+
+// A layer has all the rows in which the teams have the same fouls to give.
+const rows_in_a_layer = (max_seconds + 1) * rows_in_a_second
+const foul_counts = max_fouls + 1
 
 pub data Option { choice: Choice, chance: Chance }
 
@@ -196,24 +201,34 @@ fn look_up(rows: [List<Chance>], position: Position) -> Chance {
   rows[row_of(position)][position.margin + widest_margin]
 }
 
-// Rows are kept in order of their stage, so all that can follow a position comes before it.
+// Rows are kept in order of their fouls and then their stage. Both only go down, so all that can
+// follow a position comes before it.
 fn row_of(position: Position) -> Int {
-  position.stage() * rows_in_a_stage + Int(position.ball) * readings + (position.shot_clock else 0)
+  layer(position.fouls) * rows_in_a_layer
+    + position.stage() * rows_in_a_stage
+    + Int(position.ball) * readings
+    + (position.shot_clock else 0)
 }
 
-fn rows_for(scope: Scope) -> Int { (scope.seconds + 1) * Phase.all.size * rows_in_a_stage }
+fn layer(fouls: Fouls) -> Int { fouls.us * foul_counts + fouls.them }
+
+fn rows_for(scope: Scope) -> Int {
+  layer(scope.fouls) * rows_in_a_layer + (scope.seconds + 1) * rows_in_a_second
+}
 
 // The row's position in which the game is tied.
 fn tie_in(row: Int) -> Position {
-  require 0 <= row < rows_for(Scope { seconds: max_seconds })
+  require 0 <= row < foul_counts * foul_counts * rows_in_a_layer
   claim row_of(result) == row
 
-  stage = row / rows_in_a_stage
+  fouls = row / rows_in_a_layer
+  stage = row % rows_in_a_layer / rows_in_a_stage
   Position {
     seconds: stage / Phase.all.size,
     margin: 0,
     phase: Phase.all[stage % Phase.all.size],
     ball: Side.all[row / readings % 2],
     shot_clock: ShotClockLeft.of(row % readings),
+    fouls: Fouls { us: fouls / foul_counts, them: fouls % foul_counts },
   }
 }

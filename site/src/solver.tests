@@ -19,7 +19,14 @@ fn is_close(chance: Chance, expected: F64, within: F64) -> Bool {
 fn moment(position: Position) -> Moment {
   is_us = position.ball == :us
   lead = if is_us { position.margin } else { -position.margin }
-  Moment { left: position.seconds, shot_clock: position.shot_clock else 99, lead, is_us }
+  Moment {
+    left: position.seconds,
+    shot_clock: position.shot_clock else 99,
+    lead,
+    is_us,
+    our_fouls: position.fouls.us,
+    their_fouls: position.fouls.them,
+  }
 }
 
 // The plain model's chances are those of the team with the ball.
@@ -37,12 +44,13 @@ fn plain_choices(edit plain: Plain, position: Position) -> List<Weighed> {
 }
 
 // The tree can reach any phase for either team, so this gives all the tied games that were solved.
-fn ties(solution: Solution, seconds: Seconds) -> List<Position> {
+fn ties(solution: Solution, seconds: Seconds, fouls: Fouls) -> List<Position> {
   var found = List<Position>()
   for ball in Side.all {
     for phase in Phase.all {
       for left in 0..seconds {
-        found.push(Position { seconds, margin: 0, ball, phase, shot_clock: ShotClockLeft.of(left) })
+        shot_clock = ShotClockLeft.of(left)
+        found.push(Position { seconds, margin: 0, ball, phase, shot_clock, fouls })
       }
     }
   }
@@ -52,9 +60,15 @@ fn ties(solution: Solution, seconds: Seconds) -> List<Position> {
   found
 }
 
+fn up_to(most: Fouls) -> List<Fouls> {
+  List
+    .filled_by(most.us + 1, us => us)
+    .flat_map(us => List.filled_by(most.them + 1, them => Fouls { us, them }))
+}
+
 // The tree shows the worse choices too.
 fn expect_same_choices(solution: Solution, edit plain: Plain, seconds: Seconds, widest: Int) {
-  for tied in ties(solution, seconds) {
+  for tied in up_to(solution.scope.fouls).flat_map(fouls => ties(solution, seconds, fouls)) {
     within = rounding(solution.setup, tied)
     for margin in -widest..=widest {
       position = Position { ..tied, margin }
