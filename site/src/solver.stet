@@ -21,17 +21,20 @@ const foul_counts = max_fouls + 1
 
 pub data Option { choice: Choice, chance: Chance }
 
-// Our chance in every position of a scope. Those that differ only in their margin share a row,
-// which is empty if they're out of scope.
-pub type Solution { pub readonly setup: Setup, pub readonly scope: Scope, rows: List<List<Chance>> }
-  claim @rows.size == rows_for(@scope)
+// Positions that differ only in their margin share a row. The rows' chances are kept end to end,
+// and a row that's out of scope has none.
+data Rows { starts: List<Size> = [], chances: List<Chance> = [] }
+
+// Our chance in every position of a scope.
+pub type Solution { pub readonly setup: Setup, pub readonly scope: Scope, rows: Rows }
+  claim @rows.starts.size == rows_for(@scope)
   claim is_right(@setup, @scope, @rows)
 
-spec fn is_right(setup: Setup, scope: Scope, rows: [List<Chance>]) -> Bool {
+spec fn is_right(setup: Setup, scope: Scope, rows: Rows) -> Bool {
   every position: Position {
-    if scope.has(setup.timing, position) and row_of(position) < rows.size {
-      rows[row_of(position)].size == margins
-        and rows[row_of(position)][position.margin + widest_margin] == true_chance(setup, position)
+    if scope.has(setup.timing, position) and row_of(position) < rows.starts.size {
+      place = rows.starts[row_of(position)] + position.margin + widest_margin
+      place < rows.chances.size and rows.chances[place] == true_chance(setup, position)
     }
   }
 }
@@ -41,16 +44,21 @@ pub fn solve(setup: Setup, scope: Scope) -> Solution {
   claim never panics
   claim terminates
 
-  var rows = List<List<Chance>>()
+  var rows = Rows {}
   for next in 0..rows_for(scope) {
-    // Each row is worked out from those before it in the list, which are already right.
-    invariant rows.size == next and is_right(setup, scope, rows)
+    // Each row is worked out from those before it, which are already right.
+    invariant rows.starts.size == next and is_right(setup, scope, rows)
 
-    tied = tie_in(next)
-    size = if scope.has(setup.timing, tied) { margins } else { 0 }
-    rows.push(List.filled_by(size, place => {
-      work_out(setup, scope, rows, Position { ..tied, margin: place - widest_margin })
-    }))
+    (start, tied) = (rows.chances.size, tie_in(next))
+    if scope.has(setup.timing, tied) {
+      row = List.filled_by(margins, place => {
+        work_out(setup, scope, rows, Position { ..tied, margin: place - widest_margin })
+      })
+
+      rows.chances.append(row)
+    }
+
+    rows.starts.push(start)
   }
 
   Solution { setup, scope, rows }
@@ -140,9 +148,9 @@ pub fn Solution.best(self, position: Position) -> Option? {
   @options(position).first_where(it => it.chance == chance)
 }
 
-fn work_out(setup: Setup, scope: Scope, later: [List<Chance>], position: Position) -> Chance {
+fn work_out(setup: Setup, scope: Scope, later: Rows, position: Position) -> Chance {
   proved require is_right(setup, scope, later)
-  proved require scope.has(setup.timing, position) and row_of(position) <= later.size
+  proved require scope.has(setup.timing, position) and row_of(position) <= later.starts.size
   claim result == true_chance(setup, position)
 
   if position.is_over() { return final_chance(setup, position.margin) }
@@ -159,15 +167,9 @@ fn work_out(setup: Setup, scope: Scope, later: [List<Chance>], position: Positio
   best
 }
 
-fn weigh(
-  setup: Setup,
-  scope: Scope,
-  later: [List<Chance>],
-  position: Position,
-  choice: Choice,
-) -> Chance {
+fn weigh(setup: Setup, scope: Scope, later: Rows, position: Position, choice: Choice) -> Chance {
   proved require is_right(setup, scope, later)
-  proved require scope.has(setup.timing, position) and row_of(position) <= later.size
+  proved require scope.has(setup.timing, position) and row_of(position) <= later.starts.size
   proved require position.choices(setup.timing).has(choice)
   claim result == true_chance_after(setup, position, choice)
   claim (result == 0) == always_leaves(setup, position, choice, 0)
@@ -197,8 +199,8 @@ table final_chance(setup: Setup, margin: Margin) -> Chance {
   _ | _   => 0
 }
 
-fn look_up(rows: [List<Chance>], position: Position) -> Chance {
-  rows[row_of(position)][position.margin + widest_margin]
+fn look_up(rows: Rows, position: Position) -> Chance {
+  rows.chances[rows.starts[row_of(position)] + position.margin + widest_margin]
 }
 
 // Rows are kept in order of their fouls and then their stage. Both only go down, so all that can
