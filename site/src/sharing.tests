@@ -65,3 +65,13 @@ test "a link with nineteen numbers has a reset as long as its shot clock, and no
   expect tab.texts(css(".verdict .eyebrow, .verdict h2"))
     == ["The call · we win 56.2%", "Run down the clock"]
 }
+
+test "a link's game is taken with all six parts in range, or else pointed out" {
+  tab = open_tab("/?game=-3_45_ours_9_2_1")
+  expect tab.texts(css(".verdict .eyebrow, .verdict h2, .toast"))
+    == ["The call · we win 18.3%", "Quick three"]
+  for game in ["0_30_ours_8", "0_30_ours_0_0_0", "0_30_ours_full_3_0"] {
+    tab.visit("/?game={game}")
+    expect tab.is_visible("The link's score and clock couldn't be read, so this is an example.")
+  }
+}
