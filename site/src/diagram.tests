@@ -143,3 +143,43 @@ test "the dice can roll every box, and not just the first" {
 
   expect seen.has("Free throw is good") and seen.has("No good")
 }
+
+test "a shot that the shot clock hurries is rebounded, and the tree gives the shot clock" {
+  tab = open_tab("/?game=0_20_ours_2_0_0")
+  expect tab.texts(css(".root span")) == ["Tied · 0:20 · our ball · 2 s on the shot clock"]
+  tab.click(css(".level-1 > li > .node .title", text: "We take a quick two"))
+  expect tab.texts(css(".level-1 > li > .node > :is(.odds, .title, small)")) == [
+    "18.0%",
+    "The two is good",
+    "Up 2 · 0:18 · their ball",
+    "20.2%",
+    "Miss, our rebound",
+    "Tied · 0:17 · our ball · 14 s on the shot clock",
+    "51.8%",
+    "Miss, their rebound",
+    "Tied · 0:17 · their ball",
+    "10.0%",
+    "Turnover",
+    "Tied · 0:18 · their ball",
+  ]
+}
+
+test "a foul to give is named as one, and is gone whether it's clean or late" {
+  tab = open_tab("/?game=1_6_theirs_full_1_0")
+  expect tab.texts(css(".root span")) == ["Up 1 · 0:06 · their ball · we have 1 foul to give"]
+  tab.click(css(".level-1 > li > .node .title", text: "We use a foul to give"))
+  expect tab.texts(css(".level-1 > li > .node > :is(.odds, .title, small)")) == [
+    "96.0%", "Foul to give, no free throws", "Up 1 · 0:04 · their ball",
+    "4.0%", "Late foul, on a three", "Up 1 · 0:04 · they shoot three",
+  ]
+  tab.click(css(".level-1 > li > .node .title", text: "Foul to give, no free throws"))
+  expect tab.texts(css(".level-1 > li > .node .title")) == ["We defend", "We foul"]
+}
+
+test "a foul to give can hand a leader enough of the shot clock to hold the ball" {
+  tab = open_tab("/?game=-1_15_theirs_6_1_0")
+  expect tab.texts(css(".level-1 > li > .node b")) == ["22.6%", "15.2%"]
+  tab.click(css(".node .title", text: "Foul to give, no free throws"))
+  expect tab.texts(css(".root span")) == ["Down 1 · 0:13 · their ball"]
+  expect tab.texts(css(".level-1 > li > .node b")) == ["0%", "15.2%"]
+}

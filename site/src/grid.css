@@ -1,3 +1,5 @@
+hgroup p.common { color: var(--foreground); font-weight: 600; }
+
 .squares { display: grid; margin-top: 0.9rem; border-radius: 0.25rem; outline-offset: 4px; user-select: none; }
 .line { display: grid; grid-template-columns: 3.6rem; grid-auto-columns: minmax(0, 1fr); grid-auto-flow: column; }
 .line > span { align-self: center; color: var(--muted-foreground); font-size: 0.72rem; line-height: 1; white-space: nowrap; }

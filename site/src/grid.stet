@@ -1,7 +1,8 @@
 // The grid of margin against time, colored by the best choice.
 import ./analysis
 import ./flips { Cell, Stretch, Zoom }
-import ./position { Choice, Phase }
+import ./position { Choice, Fouls, Phase }
+import ./setup { Timing }
 import ./situation { Lead, Situation, TimeLeft }
 import ./words
 
@@ -18,6 +19,9 @@ pub view Grid() {
       <hgroup>
         <h2>"Where the call flips"</h2>
         <p>"{@turn.label}. The deeper the color, the more the choice matters. Pick any square."</p>
+        if in_common(analysis.situation, analysis.setup.timing) is some(text) {
+          <p class="common">"In every square: {text}."</p>
+        }
       </hgroup>
       <div class="segmented" role="group" aria-label="Range">
         for zoom in Zoom.all {
@@ -142,6 +146,18 @@ fn step(points: Int, seconds: Int) {
 
   // The focus stays on the grid, so the browser doesn't follow the square by itself.
   Window.scroll_into_view(square_id(analysis.situation))
+}
+
+// The shot clock and the fouls to give, unless they're full and none.
+fn in_common(situation: Situation, timing: Timing) -> Text? {
+  fouls = words.fouls_to_give(situation.fouls)
+  is_at_line = situation.turn == :line
+  if situation.shot_clock is some(left) and not is_at_line {
+    return "{words.shot_clock(timing.counted(left))} · {fouls}"
+  }
+
+  if situation.fouls == Fouls {} { return none }
+  if is_at_line { fouls } else { "a full shot clock · {fouls}" }
 }
 
 fn square_id(situation: Situation) -> HtmlName { "square-{situation.margin}-{situation.seconds}" }

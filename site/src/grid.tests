@@ -154,3 +154,27 @@ test "the square that the arrow keys reach is kept in view, even as the grid wid
 
   expect tab.texts(css(".reading")) == ["Up 12", "0:20"]
 }
+
+test "the grid says which shot clock and fouls its squares have, unless they're full and none" {
+  set_time_limit(120s)
+  (game, said) = each(
+    ("3_20_theirs_full_0_0", ""),
+    ("3_20_line_8_0_0", ""),
+    ("3_20_theirs_8_0_0", "In every square: 8 s on the shot clock · no fouls to give."),
+    ("3_20_ours_40_0_2", "In every square: 24 s on the shot clock · they have 2 fouls to give."),
+    ("3_20_ours_full_1_0", "In every square: a full shot clock · we have 1 foul to give."),
+    ("3_20_line_8_1_0", "In every square: we have 1 foul to give."),
+  )
+
+  expect open_tab("/?game={game}").texts(css(".common")).join("") == said
+}
+
+test "every square has the scoreboard's shot clock and fouls, and picking one keeps them" {
+  tab = open_tab("/?game=3_20_theirs_6_1_0")
+  expect tab.attribute(css("#square--1-15"), "aria-label") == "Down 1, 0:15: Defend. We win 22.6%."
+  expect tab.attribute(css("#square-1-6"), "aria-label") == "Up 1, 0:06: Foul. We win 62.8%."
+  tab.click(css("#square-1-5"))
+  tab.press_in(css(".squares"), "right")
+  expect tab.texts(css(".reading, .minor-reading, .counts [aria-pressed=true]"))
+    == ["Up 1", "0:06", "6 s", "1", "0"]
+}

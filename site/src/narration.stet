@@ -1,12 +1,14 @@
 // How the tree's branches and positions are put into words.
 import ./play { Event }
-import ./position { Choice, Phase, Position }
+import ./position { Choice, Fouls, Phase, Position }
 import ./setup { Side }
 import ./tree { Branch }
 import ./words
 
 pub fn title(branch: Branch) -> Text {
   match branch.step {
+    :chose(:foul) if branch.from.has_foul_to_give() =>
+      "{team(branch.from.chooser())} use a foul to give"
     :chose(choice) => "{team(branch.from.chooser())} {verb(choice, branch.from.phase)}"
     :happened(event) => happening(event, branch.from.ball)
   }
@@ -26,7 +28,14 @@ pub fn note(branch: Branch, best: Branch) -> Text {
 
 pub fn state(position: Position) -> Text {
   if position.is_over() { return ending(position) }
-  "{words.score(position.margin)} · {words.clock(position.seconds)} · {ball(position)}"
+  var parts: List<Text> = [
+    words.score(position.margin),
+    words.clock(position.seconds),
+    ball(position),
+  ]
+  if position.shot_clock is some(left) { parts.push(words.shot_clock(left)) }
+  if position.fouls != Fouls {} { parts.push(words.fouls_to_give(position.fouls)) }
+  parts.join(" · ")
 }
 
 fn ending(position: Position) -> Text {

@@ -21,6 +21,16 @@ test state {
   at(0, 0, :us, :defense)             => "Overtime"
 }
 
+test "the state adds a shot clock that's on, and any fouls to give" {
+  position = Position { ..at(30, 0, :us, :defense), shot_clock: 9 }
+  expect state(position) == "Tied · 0:30 · our ball · 9 s on the shot clock"
+  expect state(Position { ..position, fouls: Fouls { us: 2, them: 1 } })
+    == "Tied · 0:30 · our ball · 9 s on the shot clock · we have 2 fouls to give, they have 1"
+  expect state(Position { ..at(9, 1, :us, :one_free_throw), fouls: Fouls { them: 1 } })
+    == "Up 1 · 0:09 · we shoot one · they have 1 foul to give"
+  expect state(Position { ..at(0, 1, :us, :defense), fouls: Fouls { them: 1 } }) == "We win by 1"
+}
+
 test "a choice is named with the team that makes it" {
   for (choice, phase, expected) in [
     (Choice.defend, Phase.defense, "We defend"),

@@ -1,13 +1,22 @@
 // How numbers and choices are put into words.
 import ./advice { Advice }
 import ./model { Chance, certain }
-import ./position { Choice, Phase }
+import ./position { Choice, Fouls, Phase }
 
 pub fn clock(seconds: Int) -> Text { "{seconds / 60}:{(seconds % 60).zero_pad(2)}" }
 
 pub fn score(margin: Int) -> Text {
   if margin == 0 { return "Tied" }
   if margin > 0 { "Up {margin}" } else { "Down {-margin}" }
+}
+
+pub fn shot_clock(left: Int) -> Text { "{left} s on the shot clock" }
+
+pub table fouls_to_give(fouls: Fouls) -> Text {
+  Fouls { us: 0, them: 0 } => "no fouls to give"
+  Fouls { us, them: 0 }    => "we have {us.with_noun("foul", "fouls")} to give"
+  Fouls { us: 0, them }    => "they have {them.with_noun("foul", "fouls")} to give"
+  Fouls { us, them }       => "we have {us.with_noun("foul", "fouls")} to give, they have {them}"
 }
 
 // Only a sure thing is shown as 100% or 0%.
