@@ -82,7 +82,8 @@ test "each classic question sets the scoreboard, and gets its answer" {
 
 test "nothing spills off the side of a phone, a tablet or a laptop" {
   set_time_limit(120s)
-  tab = open_tab("/?game=-12_36_ours")
+  game = each("-12_36_ours", "-12_36_theirs_12_2_1")
+  tab = open_tab("/?game={game}")
   wait(1s)
   for width in [320, 390, 768, 860, 1100, 1440] {
     tab.resize(width, 800)
@@ -155,15 +156,23 @@ test "a team that's tied can't hold the ball to the buzzer" {
 }
 
 test "the foot of the page says when a team can hold the ball" {
-  rule = "If the offense is ahead, and the game clock is no more than the shot clock, running down "
-    + "the clock means holding the ball to the buzzer. There's no shot, no turnover and no second "
-    + "chance to foul, so that team wins."
+  rule =
+    "If the offense is ahead, and the game clock is no more than what's left on the shot clock, "
+      + "running down the clock means holding the ball to the buzzer. There's no shot, no turnover "
+      + "and no second chance to foul, so that team wins."
   expect open_tab("/").texts(css("footer dd")).has(rule)
 }
 
 test "the foot of the page says that a hurried shot keeps its fraction" {
   rule = "keeps that part of its percentage, fraction and all: a fifth of 29% is 5.8%."
   expect open_tab("/").has_text(css("footer"), rule)
+}
+
+test "the foot of the page gives the rules for the shot clock and for fouls to give" {
+  tab = open_tab("/")
+  expect tab.has_text(css("footer"), "any offensive rebound sets it to the reset.")
+  expect tab.has_text(css("footer"), "While the defense has one, any foul uses one up.")
+  expect tab.has_text(css("footer"), "There are no timeouts, one-and-ones or accidental fouls")
 }
 
 test "at the line, the call names the free throw's two choices" {
