@@ -29,19 +29,24 @@ pub fn try_all(setup: Setup, situation: Situation) -> List<Pair> {
   claim never panics
 
   usual = advise(solve(setup, situation.scope()), situation)
-  var pairs = all_inputs.map(input => {
-    lower = try_one(setup, situation, usual, input, -nudge(input))
-    higher = try_one(setup, situation, usual, input, nudge(input))
-    swing = ((higher?.advice else usual).chance() - (lower?.advice else usual).chance()).abs()
-    Pair { input, value: input.value_in(setup), lower, higher, swing }
-  })
+  pairs = all_inputs.map(input => try_both(setup, situation, usual, input))
+  prove pairs.map(pair => pair.input) == all_inputs
+  ranked(pairs)
+}
+
+pub fn try_both(setup: Setup, situation: Situation, usual: Advice, input: Input) -> Pair {
+  lower = try_one(setup, situation, usual, input, -nudge(input))
+  higher = try_one(setup, situation, usual, input, nudge(input))
+  swing = ((higher?.advice else usual).chance() - (lower?.advice else usual).chance()).abs()
+  Pair { input, value: input.value_in(setup), lower, higher, swing }
+}
+
+pub fn ranked(pairs: [Pair]) -> List<Pair> {
+  sorted = pairs.sorted_by(pair => (not pair.changes_call(), -pair.swing))
 
   // The sort moves the rows, and so the inputs, without losing any.
-  spec unsorted = pairs
-  prove unsorted.map(pair => pair.input) == all_inputs
-  pairs.sort_by(pair => (not pair.changes_call(), -pair.swing))
-  proof permutation_map(pairs, unsorted, pair => pair.input)
-  pairs
+  proof permutation_map(sorted, pairs, pair => pair.input)
+  sorted
 }
 
 table nudge(input: Input) -> Int {

@@ -38,3 +38,14 @@ test "the reset is tried six seconds either way" {
   pair = pairs.first_where(it => it.input == :span(:reset))
   expect pair?.lower?.value == 15 and pair?.higher?.value == 27
 }
+
+test "the trials of the shot clock's length have the owner's figures" {
+  // The ticket has 9.902 for the last. It's 9.90147 in the plain model too, so that was rounded
+  // twice.
+  (shot_clock, lower, higher) = each((some(20), 11_041, 9_926), (none, 11_041, 9_901))
+  situation = Situation { margin: -2, seconds: 29, turn: :theirs, shot_clock }
+  usual = advise(solve(Setup {}, situation.scope()), situation)
+  pair = try_both(Setup {}, situation, usual, :span(:shot_clock))
+  chances = [pair.lower, pair.higher].filter_map(trial => trial?.advice.chance())
+  expect chances.map(chance => (chance + 5000) / 10_000) == [lower, higher]
+}

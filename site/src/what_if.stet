@@ -3,7 +3,7 @@ import fields
 import worker
 import extra/data_table
 import ./analysis
-import ./input { Input }
+import ./input { Input, all_inputs }
 import ./setup { Setup }
 import ./situation { Situation }
 import ./trials { Pair, Trial }
@@ -27,9 +27,20 @@ task run_trials {
   await sleep(300ms)
   from_worker = await worker.run(() => trials.try_all(setup, situation))
 
-  // If the worker's script couldn't be loaded, a short freeze is better than no answer.
-  pairs = from_worker else trials.try_all(setup, situation)
-  @report = Report { setup, situation, pairs }
+  if from_worker is some(pairs) {
+    @report = Report { setup, situation, pairs }
+    return
+  }
+
+  // The worker's script couldn't be loaded. With fouls to give this takes seconds, so the page gets
+  // a turn after each number.
+  var tried = List<Pair>()
+  for input in all_inputs {
+    tried.push(trials.try_both(setup, situation, analysis.advice, input))
+    await sleep(10ms)
+  }
+
+  @report = Report { setup, situation, pairs: trials.ranked(tried) }
 }
 
 pub view WhatIf() {

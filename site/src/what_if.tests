@@ -109,3 +109,23 @@ test "a trial that takes away our last chance is marked only if there's no longe
   wait(1s)
   expect tab.texts(css(".changed")) == ["At 3s Nothing wins 0%"]
 }
+
+test "a full shot clock follows a trial of its length, and any other reading stays as it is" {
+  set_time_limit(120s)
+  tab = open_tab("/?game=-2_29_theirs")
+  wait(1s)
+  expect tab.texts(css(".result")).has("At 30s Foul 9.9%")
+  tab.type("Shot clock left", "20")
+  wait(1s)
+  tab.click("Show all 20")
+  results = tab.texts(css(".result"))
+  expect results.has("At 30s Defend 9.9%") and results.has("At 18s Defend 11.0%")
+}
+
+test "the trials are played with the fouls to give" {
+  tab = open_tab("/?game=1_6_theirs_full_1_0")
+  wait(1s)
+  tab.click("Show all 20")
+  expect tab.texts(css("tbody tr:last-child td"))
+    == ["Shot clock reset now 14s", "At its limit", "At 20s Foul 62.8%"]
+}
