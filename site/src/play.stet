@@ -1,6 +1,6 @@
 // What can come of each choice, and how likely it is.
-import ./position { Choice, Fouls, Phase, Position, shot_clock_if_on }
-import ./setup { Percent, Setup, Side }
+import ./position { Choice, Fouls, Phase, Position, Seconds, shot_clock_if_on }
+import ./setup { Percent, PlaySeconds, Setup, Side }
 
 // Odds are counted in millionths, so that the product of three percentages is exact.
 pub const sure = 1_000_000
@@ -28,6 +28,7 @@ pub data Outcome { event: Event, odds: Odds, next: Position }
 pub fn outcomes(setup: Setup, from: Position, choice: Choice) -> List<Outcome> {
   require from.choices(setup.timing).has(choice)
   claim result.sum(outcome => outcome.odds) == sure
+  claim never panics
 
   // The clock never runs backward, and play never goes round in a circle.
   claim every outcome in result { outcome.next.seconds <= from.seconds }
@@ -100,18 +101,49 @@ fn run_clock(setup: Setup, from: Position) -> List<Outcome> {
   [outcome(setup, from, :clock_run_down, sure, taken, :late_defense)]
 }
 
-// A shot that gets only part of the time that it needs keeps that part of its odds. The basket is
-// rounded down and the offense's rebound up, so that what's left is less than a millionth off too.
 fn shoot(setup: Setup, from: Position, basket: Event, rate: Percent) -> List<Outcome> {
   team = setup.team(from.ball)
-  needed = setup.timing.shot
-  taken = min(needed, from.lower_clock())
+  taken = min(setup.timing.shot, from.lower_clock())
   gets_shot = 100 - team.turnover
-  made = gets_shot * rate * 100 * taken / needed
-  kept = (gets_shot * (100 * needed - rate * taken) * team.rebound).ceil_div(needed)
+  (made, kept) = made_and_kept(gets_shot, rate, team.rebound, taken, setup.timing.shot)
   [outcome(setup, from, basket, made, taken, :defense)]
     + miss(setup, from, gets_shot * one_percent - made, kept, taken + setup.timing.rebound)
     + [outcome(setup, from, :turnover, team.turnover * one_percent, taken, :defense)]
+}
+
+// The odds of a basket, and of a miss that the offense rebounds. A shot that gets only part of the
+// time that it needs keeps that part of its rate. One is rounded down and the other up, so that
+// what's left for the defense is less than a millionth off too.
+fn made_and_kept(
+  gets_shot: Percent,
+  rate: Percent,
+  rebound: Percent,
+  taken: Int,
+  needed: PlaySeconds,
+) -> (Odds, Odds) {
+  require 1 <= taken <= needed
+  spec misses = gets_shot * (100 * needed - rate * taken)
+  spec rest = gets_shot * one_percent - result.0 - result.1
+  claim 0 <= gets_shot * (rate * taken) * 100 - result.0 * needed < needed
+  claim 0 <= result.1 * needed - misses * rebound < needed
+  claim rest >= 0 and (rest == 0) == (misses * (100 - rebound) == 0)
+  claim never panics
+
+  makes = rate * taken
+  made = gets_shot * makes * 100 / needed
+  kept = (gets_shot * (100 * needed - makes) * rebound).ceil_div(needed)
+
+  // Rounding can't use up the defense's share. In a hurry it's too large, and otherwise it's exact.
+  spec lost = misses * (100 - rebound)
+  prove (gets_shot * one_percent - made - kept) * needed > lost - needed
+  prove if taken < needed {
+    100 * needed - makes >= 100
+  } else {
+    misses == gets_shot * (100 - rate) * needed
+  }
+
+  prove lost == 0 or lost >= needed
+  (made, kept)
 }
 
 fn free_throw(setup: Setup, from: Position, rate: Percent) -> List<Outcome> {
@@ -178,7 +210,7 @@ fn ball_after(ball: Side, event: Event, phase: Phase) -> Side {
 }
 
 // What's on the shot clock if the ball hasn't changed hands.
-fn shot_clock_kept(setup: Setup, from: Position, event: Event, taken: Int) -> Int {
+fn shot_clock_kept(setup: Setup, from: Position, event: Event, taken: Seconds) -> Int {
   left = from.lower_clock() - taken
   reset = setup.timing.counted(setup.timing.reset)
   match event {

@@ -69,6 +69,7 @@ pub fn Solution.covers(self, position: Position) -> Bool { @scope.has(@setup.tim
 pub fn Solution.chance(self, position: Position) -> Chance {
   require @covers(position)
   claim result == true_chance(@setup, position)
+  claim never panics
 
   look_up(@rows, position)
 }
@@ -76,6 +77,7 @@ pub fn Solution.chance(self, position: Position) -> Chance {
 // Each choice that the position allows, with our chance after it.
 pub fn Solution.options(self, position: Position) -> List<Option> {
   require @covers(position)
+  claim never panics
   claim result.map(it => it.choice) == position.choices(@setup.timing)
   claim every it in result { it.chance == true_chance_after(@setup, position, it.choice) }
 
@@ -100,6 +102,7 @@ spec fn always_leaves(setup: Setup, position: Position, choice: Choice, chance: 
 pub fn Solution.best(self, position: Position) -> Option? {
   require @covers(position)
   spec choices = position.choices(@setup.timing)
+  claim never panics
   claim (result is none) == position.is_over()
   claim if result is some(best) {
     choices.has(best.choice)
@@ -152,6 +155,7 @@ fn work_out(setup: Setup, scope: Scope, later: Rows, position: Position) -> Chan
   proved require is_right(setup, scope, later)
   proved require scope.has(setup.timing, position) and row_of(position) <= later.starts.size
   claim result == true_chance(setup, position)
+  claim never panics
 
   if position.is_over() { return final_chance(setup, position.margin) }
   choices = position.choices(setup.timing)
@@ -174,6 +178,7 @@ fn weigh(setup: Setup, scope: Scope, later: Rows, position: Position, choice: Ch
   claim result == true_chance_after(setup, position, choice)
   claim (result == 0) == always_leaves(setup, position, choice, 0)
   claim (result == certain) == always_leaves(setup, position, choice, certain)
+  claim never panics
 
   proof play_stays_in_scope(setup, scope, position, choice)
   branches = outcomes(setup, position, choice)

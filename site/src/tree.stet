@@ -4,6 +4,7 @@ import ./model { Chance, average, true_chance, true_chance_after, weighted_sum_i
 import ./play { Event, Odds, Outcome, outcomes, sure }
 import ./position { Choice, Position }
 import ./rulebook { events_fit_the_choice }
+import ./scope { play_stays_in_scope }
 import ./setup { Setup }
 import ./situation { Situation }
 import ./solver { Solution }
@@ -173,11 +174,12 @@ fn by_choice(solution: Solution, from: Position) -> List<Branch> {
 }
 
 fn by_luck(solution: Solution, from: Position, choice: Choice) -> List<Branch> {
-  require from.choices(solution.setup.timing).has(choice)
+  require solution.covers(from) and from.choices(solution.setup.timing).has(choice)
   spec setup = solution.setup
   claim result.sum(it => it.odds) == sure
   claim average(result.sum(it => it.odds * it.chance)) == true_chance_after(setup, from, choice)
 
+  proof play_stays_in_scope(setup, solution.scope, from, choice)
   proof weighted_sum_is_a_sum(setup, from, outcomes(setup, from, choice))
   outcomes(solution.setup, from, choice).filter(it => it.odds > 0).map(outcome => Branch {
     step: :happened(outcome.event),
@@ -203,6 +205,7 @@ fn after_choice(solution: Solution, from: Position, choice: Choice) -> Fork {
   }
 
   if choice is not :defend | :run_clock { return Fork { position: from, chosen: choice } }
+  proof play_stays_in_scope(setup, solution.scope, from, choice)
   next_fork(solution, outcomes(solution.setup, from, choice)[0].next)
 }
 
