@@ -183,3 +183,22 @@ test "a foul to give can hand a leader enough of the shot clock to hold the ball
   expect tab.texts(css(".root span")) == ["Down 1 · 0:13 · their ball"]
   expect tab.texts(css(".level-1 > li > .node b")) == ["0%", "15.2%"]
 }
+
+test "a walk follows a change of the times, though its old readings of the shot clock are gone" {
+  set_time_limit(120s)
+  tab = open_tab("/?game=3_50_theirs_full_1_0")
+  tab.click(css(".node .title", text: "Foul to give, no free throws"))
+  for (number, value, state) in [
+    ("Shot clock", "30", "Up 3 · 0:48 · their ball · 28 s on the shot clock"),
+    ("Fouling", "4", "Up 3 · 0:46 · their ball · 26 s on the shot clock"),
+    ("Getting a shot", "3", "Up 3 · 0:47 · their ball · 27 s on the shot clock"),
+    ("Shot clock reset", "29", "Up 3 · 0:47 · their ball · 29 s on the shot clock"),
+  ] {
+    tab.type(number, value)
+    expect tab.texts(css(".root span")) == [state]
+    expect tab.texts(css(".level-1 > li > .node .title")) == ["We defend", "We foul"]
+  }
+
+  tab.click("Our fouls to give: 0")
+  expect tab.texts(css("nav button")) == ["Start"]
+}
