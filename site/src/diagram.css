@@ -16,7 +16,7 @@ nav button:disabled { color: var(--foreground); opacity: 1; }
   font-weight: 600;
 }
 
-.root b { color: #fff; }
+.root b { color: #fff; white-space: nowrap; }
 .root.final { display: grid; gap: 0; padding: 2.5rem 1rem; text-align: center; }
 .root.final span { font-size: 2rem; text-shadow: 0 0 1.2rem #ff9d0077; }
 
