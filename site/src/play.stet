@@ -2,8 +2,10 @@
 import ./position { Choice, Fouls, Phase, Position, Seconds, shot_clock_if_on }
 import ./setup { Percent, PlaySeconds, Setup, Side }
 
-// Odds are counted in millionths, so that the product of three percentages is exact.
-pub const sure = 1_000_000
+// Odds are counted in billionths, so that the product of three percentages is exact, tenths and
+// all.
+pub const sure = 1_000_000_000
+pub const millionth = sure / 1_000_000
 const one_percent = sure / 100
 
 pub type Odds = Int where 0 <= it <= sure
@@ -106,14 +108,15 @@ fn shoot(setup: Setup, from: Position, basket: Event, rate: Percent) -> List<Out
   taken = min(setup.timing.shot, from.lower_clock())
   gets_shot = 100 - team.turnover
   (made, kept) = made_and_kept(gets_shot, rate, team.rebound, taken, setup.timing.shot)
-  [outcome(setup, from, basket, made, taken, :defense)]
-    + miss(setup, from, gets_shot * one_percent - made, kept, taken + setup.timing.rebound)
+  missed = gets_shot * one_percent - made * millionth
+  [outcome(setup, from, basket, made * millionth, taken, :defense)]
+    + miss(setup, from, missed, kept * millionth, taken + setup.timing.rebound)
     + [outcome(setup, from, :turnover, team.turnover * one_percent, taken, :defense)]
 }
 
-// The odds of a basket, and of a miss that the offense rebounds. A shot that gets only part of the
-// time that it needs keeps that part of its rate. One is rounded down and the other up, so that
-// what's left for the defense is less than a millionth off too.
+// The millionths for a basket, and for a miss that the offense rebounds. A shot that gets only part
+// of the time that it needs keeps that part of its rate. One is rounded down and the other up, so
+// that what's left for the defense is less than a millionth off too.
 fn made_and_kept(
   gets_shot: Percent,
   rate: Percent,
@@ -123,7 +126,7 @@ fn made_and_kept(
 ) -> (Odds, Odds) {
   require 1 <= taken <= needed
   spec misses = gets_shot * (100 * needed - rate * taken)
-  spec rest = gets_shot * one_percent - result.0 - result.1
+  spec rest = gets_shot * 10_000 - result.0 - result.1
   claim 0 <= gets_shot * (rate * taken) * 100 - result.0 * needed < needed
   claim 0 <= result.1 * needed - misses * rebound < needed
   claim rest >= 0 and (rest == 0) == (misses * (100 - rebound) == 0)
@@ -148,7 +151,7 @@ fn made_and_kept(
 
 fn free_throw(setup: Setup, from: Position, rate: Percent) -> List<Outcome> {
   if from.phase == :one_free_throw {
-    kept = (100 - rate) * 100 * setup.team(from.ball).free_throw_rebound
+    kept = (100 - rate) * 100 * setup.team(from.ball).free_throw_rebound * millionth
     made = outcome(setup, from, :made_free_throw, rate * one_percent, 0, :defense)
     return [made] + miss(setup, from, (100 - rate) * one_percent, kept, setup.timing.rebound)
   }

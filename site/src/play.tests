@@ -39,18 +39,18 @@ fn results(from: Position, choice: Choice, setup: Setup = game) -> List<(Event, 
 
 test "a shot is made, rebounded by either team or never taken" {
   expect results(at(20, 3, :them, :offense), :shoot_three) == [
-    (:made_three, 240_000, at(15, 0, :us, :defense)),
-    (:offensive_rebound, 196_000, at(14, 3, :them, :defense)),
-    (:defensive_rebound, 364_000, at(14, 3, :us, :defense)),
-    (:turnover, 200_000, at(15, 3, :us, :defense)),
+    (:made_three, 240_000_000, at(15, 0, :us, :defense)),
+    (:offensive_rebound, 196_000_000, at(14, 3, :them, :defense)),
+    (:defensive_rebound, 364_000_000, at(14, 3, :us, :defense)),
+    (:turnover, 200_000_000, at(15, 3, :us, :defense)),
   ]
 }
 
 test "a shot with two of its five seconds keeps two fifths of its percentage" {
   expect results(at(2, -1, :us, :offense), :shoot_two) == [
-    (:made_two, 180_000, at(0, 1, :them, :defense)),
-    (:missed, 720_000, at(0, -1, :them, :defense)),
-    (:turnover, 100_000, at(0, -1, :them, :defense)),
+    (:made_two, 180_000_000, at(0, 1, :them, :defense)),
+    (:missed, 720_000_000, at(0, -1, :them, :defense)),
+    (:turnover, 100_000_000, at(0, -1, :them, :defense)),
   ]
 }
 
@@ -59,15 +59,15 @@ test "a shot with one of its seven seconds is rounded to a millionth, and its od
 
   // 90% × 33% ÷ 7 is 42,428.57 millionths.
   expect results(at(1, -3, :us, :offense), :shoot_three, setup: slow).map(it => (it.0, it.1))
-    == [(:made_three, 42_428), (:missed, 857_572), (:turnover, 100_000)]
+    == [(:made_three, 42_428_000), (:missed, 857_572_000), (:turnover, 100_000_000)]
 }
 
 test "a foul on a team that's behind may give it three shots" {
   expect results(at(20, 3, :them, :defense), :foul) == [
-    (:fouled, 960_000, at(18, 3, :them, :two_free_throws)),
-    (:fouled_on_three, 40_000, at(18, 3, :them, :three_free_throws)),
+    (:fouled, 960_000_000, at(18, 3, :them, :two_free_throws)),
+    (:fouled_on_three, 40_000_000, at(18, 3, :them, :three_free_throws)),
   ]
-  expect results(at(20, -1, :us, :defense), :foul)[1].1 == 70_000
+  expect results(at(20, -1, :us, :defense), :foul)[1].1 == 70_000_000
   expect results(at(20, 0, :us, :defense), :foul)[1].1 == 0
   expect results(at(20, 0, :them, :defense), :foul)[1].1 == 0
 }
@@ -79,21 +79,21 @@ test "a foul takes no longer than the shot that it prevents" {
 
 test "only the last free throw is rebounded, and only the rebound takes time" {
   expect results(at(9, 3, :them, :three_free_throws), :try_to_make) == [
-    (:made_free_throw, 700_000, at(9, 2, :them, :two_free_throws)),
-    (:missed, 300_000, at(9, 3, :them, :two_free_throws)),
+    (:made_free_throw, 700_000_000, at(9, 2, :them, :two_free_throws)),
+    (:missed, 300_000_000, at(9, 3, :them, :two_free_throws)),
   ]
   expect results(at(9, 2, :them, :one_free_throw), :try_to_make) == [
-    (:made_free_throw, 700_000, at(9, 1, :us, :defense)),
-    (:offensive_rebound, 36_000, at(8, 2, :them, :defense)),
-    (:defensive_rebound, 264_000, at(8, 2, :us, :defense)),
+    (:made_free_throw, 700_000_000, at(9, 1, :us, :defense)),
+    (:offensive_rebound, 36_000_000, at(8, 2, :them, :defense)),
+    (:defensive_rebound, 264_000_000, at(8, 2, :us, :defense)),
   ]
   expect results(at(9, -2, :us, :one_free_throw), :miss_on_purpose).map(it => it.1)
-    == [0, 150_000, 850_000]
+    == [0, 150_000_000, 850_000_000]
 }
 
 test "the clock is run down to the last shot, or as far as the shot clock allows" {
   expect results(at(20, 0, :us, :offense), :run_clock)
-    == [(:clock_run_down, 1_000_000, at(5, 0, :us, :late_defense))]
+    == [(:clock_run_down, 1_000_000_000, at(5, 0, :us, :late_defense))]
   late = at(31, 0, :us, :late_defense, shot_clock: 5)
   expect results(at(50, 0, :us, :offense, shot_clock: 24), :run_clock)[0].2 == late
   expect results(late, :defend)[0].2 == at(31, 0, :us, :must_shoot, shot_clock: 5)
@@ -113,7 +113,7 @@ test "a leader holds the ball to the buzzer, unless the shot clock ends first" {
     from = at(seconds, margin, ball, :offense)
     expect from.choices(game.timing) == [:run_clock, :shoot_two, :shoot_three]
     expect results(from, :run_clock)
-      == [(:clock_run_down, 1_000_000, at(0, margin, ball, :late_defense))]
+      == [(:clock_run_down, 1_000_000_000, at(0, margin, ball, :late_defense))]
   }
 
   // With a second more, it has used up its shot clock by 0:06, and can still be fouled.
@@ -139,10 +139,10 @@ test "a choice is offered only if the shot clock has time for it too" {
 
 test "a shot that the shot clock hurries takes the time that's left, and is rebounded as usual" {
   expect results(at(40, 0, :us, :offense, shot_clock: 2), :shoot_two) == [
-    (:made_two, 180_000, at(38, 2, :them, :defense, shot_clock: 24)),
-    (:offensive_rebound, 180_000, at(37, 0, :us, :defense, shot_clock: 16)),
-    (:defensive_rebound, 540_000, at(37, 0, :them, :defense, shot_clock: 24)),
-    (:turnover, 100_000, at(38, 0, :them, :defense, shot_clock: 24)),
+    (:made_two, 180_000_000, at(38, 2, :them, :defense, shot_clock: 24)),
+    (:offensive_rebound, 180_000_000, at(37, 0, :us, :defense, shot_clock: 16)),
+    (:defensive_rebound, 540_000_000, at(37, 0, :them, :defense, shot_clock: 24)),
+    (:turnover, 100_000_000, at(38, 0, :them, :defense, shot_clock: 24)),
   ]
   expect results(at(3, 0, :us, :offense, shot_clock: 2), :shoot_two).map(it => (it.0, it.2.seconds))
     == [(:made_two, 1), (:missed, 0), (:turnover, 1)]
@@ -153,7 +153,7 @@ test "the rebounds of a hurried shot are each less than a millionth off, and the
 
   // Of 857,571.43 millionths that miss, 28% is 240,120 and 72% is 617,451.43.
   expect results(at(20, 0, :us, :offense, shot_clock: 1), :shoot_three, setup: slow).map(it => it.1)
-    == [42_428, 240_120, 617_452, 100_000]
+    == [42_428_000, 240_120_000, 617_452_000, 100_000_000]
 }
 
 test "the shot clock is off at the line" {
@@ -174,15 +174,15 @@ test "any foul uses up a foul to give, and only a late one then gives free throw
   from = Position { ..at(40, 3, :them, :defense, shot_clock: 24), fouls: Fouls { us: 2, them: 1 } }
   fouls = Fouls { us: 1, them: 1 }
   expect results(from, :foul) == [
-    (:foul_to_give, 960_000, Position { ..at(38, 3, :them, :defense, shot_clock: 22), fouls }),
-    (:fouled_on_three, 40_000, Position { ..at(38, 3, :them, :three_free_throws), fouls }),
+    (:foul_to_give, 960_000_000, Position { ..at(38, 3, :them, :defense, shot_clock: 22), fouls }),
+    (:fouled_on_three, 40_000_000, Position { ..at(38, 3, :them, :three_free_throws), fouls }),
   ]
 }
 
 test "the offense's own fouls to give don't keep it from the line" {
   from = Position { ..at(20, 3, :us, :defense), fouls: Fouls { us: 2 } }
   expect results(from, :foul)[0]
-    == (:fouled, 1_000_000, Position { ..from, seconds: 18, phase: :two_free_throws })
+    == (:fouled, 1_000_000_000, Position { ..from, seconds: 18, phase: :two_free_throws })
 }
 
 test "a foul to give on the last of the shot clock starts play again, with the reset" {

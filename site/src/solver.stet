@@ -2,7 +2,7 @@
 import ./model {
   Chance, best_of, certain, holding_wins, true_chance, true_chance_after, weighted_sum,
 }
-import ./play { outcomes, sure }
+import ./play { millionth, outcomes, sure }
 import ./position { Choice, Fouls, Margin, Phase, Position, max_fouls, max_seconds, safe_lead }
 import ./scope { Scope, play_stays_in_scope }
 import ./setup { Setup, ShotClockLeft, Side }
@@ -182,20 +182,27 @@ fn weigh(setup: Setup, scope: Scope, later: Rows, position: Position, choice: Ch
 
   proof play_stays_in_scope(setup, scope, position, choice)
   branches = outcomes(setup, position, choice)
-  var total = 0
+
+  // Odds times a chance can pass 2^53, where a browser's arithmetic is slow. So the odds' whole
+  // millionths and the rest of them are weighed apart.
+  var coarse = 0, fine = 0
   for done, branch in branches {
-    invariant total == weighted_sum(setup, position, branches[..done])
-    invariant 0 <= total <= branches[..done].sum(it => it.odds) * certain
-    invariant (total == 0)
+    invariant coarse >= 0 and fine >= 0
+    invariant coarse * millionth + fine == weighted_sum(setup, position, branches[..done])
+    invariant coarse * millionth + fine <= branches[..done].sum(it => it.odds) * certain
+    invariant (coarse + fine == 0)
       == every it in branches[..done] { it.odds == 0 or true_chance(setup, it.next) == 0 }
-    invariant (total == branches[..done].sum(it => it.odds) * certain)
+    invariant (coarse * millionth + fine == branches[..done].sum(it => it.odds) * certain)
       == every it in branches[..done] { it.odds == 0 or true_chance(setup, it.next) == certain }
 
-    total += branch.odds * look_up(later, branch.next)
+    chance = look_up(later, branch.next)
+    coarse += branch.odds / millionth * chance
+    fine += branch.odds % millionth * chance
   }
 
   // The smallest chance is still a chance, and beats a choice that has none.
-  if total == 0 { 0 } else { max(total / sure, 1) }
+  if coarse + fine == 0 { return 0 }
+  max((coarse + fine / millionth) / (sure / millionth), 1)
 }
 
 table final_chance(setup: Setup, margin: Margin) -> Chance {

@@ -29,7 +29,7 @@ test "the rolls are shared out by the odds" {
   position = Position { seconds: 9, margin: 0, ball: :us, phase: :two_free_throws }
   onward = branches(solve(Setup {}, Scope { seconds: 9 }), Fork { position, chosen: :try_to_make })
   expect rolled(onward, 0)?.step == Step.happened(:made_free_throw)
-  expect rolled(onward, 759_999)?.step == Step.happened(:made_free_throw)
-  expect rolled(onward, 760_000)?.step == Step.happened(:missed)
-  expect rolled(onward, 999_999)?.step == Step.happened(:missed)
+  expect rolled(onward, 759_999_999)?.step == Step.happened(:made_free_throw)
+  expect rolled(onward, 760_000_000)?.step == Step.happened(:missed)
+  expect rolled(onward, 999_999_999)?.step == Step.happened(:missed)
 }
