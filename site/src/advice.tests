@@ -1,7 +1,7 @@
 import ./link { read_situation }
 import ./plain { Moment, Plain, Weighed }
 import ./scope { Scope }
-import ./setup { Setup }
+import ./setup { Setup, Team }
 import ./situation { Turn, max_margin }
 import ./solver { solve }
 import ./words
@@ -93,9 +93,11 @@ test "with the usual rates, every square agrees with the plain model" {
 
 // The owner's cases. Each gives the call, our chance, and each choice's, in thousandths of a
 // percent.
-fn answer(game: Str) -> Text {
+fn answer(game: Str) -> Text { answer_with(Setup {}, game) }
+
+fn answer_with(setup: Setup, game: Str) -> Text {
   situation = read_situation(game) else panic("the game is refused")
-  advice = advise(solve(Setup {}, situation.scope()), situation)
+  advice = advise(solve(setup, situation.scope()), situation)
   chances = advice.options.map(it => thousandths(it.chance)).join(" ")
   "{words.call(advice, situation.turn.phase)} {thousandths(advice.chance())}: {chances}"
 }
@@ -121,4 +123,24 @@ test answer {
   "-1_15_theirs_6_1_0"    => "Defend 22.634: 22.634 15.241"
   "0_30_ours_full_0_0"    => "Run down the clock 56.236: 56.236 55.209 53.046"
   "-3_45_ours_9_2_1"      => "Quick three 18.261: 18.171 14.417 18.261"
+}
+
+test "a tenth of a point can flip the call" {
+  expect answer_with(Setup { them: Team { three: 35 } }, "2_4_theirs")
+    == "Defend 74.800: 74.800 74.682"
+  expect answer_with(Setup { them: Team { three: 35.4 } }, "2_4_theirs")
+    == "Foul 74.679: 74.512 74.679"
+  expect answer_with(Setup { them: Team { free_throw: 74.4 } }, "1_13_theirs")
+    == "Defend 55.000: 55.000 54.914"
+  expect answer_with(Setup { them: Team { free_throw: 74 } }, "1_13_theirs")
+    == "Foul 55.128: 55.000 55.128"
+}
+
+test "the tenths of our threes, our free throws and overtime reach the chances" {
+  threes = Setup { us: Team { three: 36.4 } }
+  expect answer_with(threes, "-2_20_ours").starts_with("Quick three 24.749:")
+  line = Setup { us: Team { free_throw: 78.5 } }
+  expect answer_with(line, "-1_3_line").starts_with("Try to make it 29.194:")
+  expect answer_with(Setup { ..line, overtime: 52.5 }, "-1_3_line")
+    .starts_with("Try to make it 30.627:")
 }

@@ -3,6 +3,7 @@ import router
 import ./advice { advise }
 import ./input { Input }
 import ./link
+import ./number { Number }
 import ./position { max_seconds }
 import ./scope { Scope }
 import ./setup { Setup }
@@ -19,8 +20,8 @@ pub live advice = advise(@solution, @situation)
 
 pub fn ask(situation: Situation) { @situation = situation }
 
-// A value that's out of range changes nothing.
-pub fn enter(input: Input, value: Int) {
+// A value that isn't allowed changes nothing.
+pub fn enter(input: Input, value: Number) {
   if input.set_in(@setup, value) is some(changed) { @setup = changed }
 }
 

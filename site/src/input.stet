@@ -1,4 +1,5 @@
 // Names each number in a Setup, so that the page can treat them all alike.
+import ./number { Number, is_whole }
 import ./setup { Setup, Side, Team, Timing }
 
 pub table Rate       | label: Str            | hint: Str {
@@ -40,6 +41,29 @@ pub fn Input.high(self) -> Int {
   if self is :span(span) { span.high } else { 100 }
 }
 
+pub fn Input.has_tenths(self) -> Bool { self is not :span(_) }
+
+pub fn Input.allows(self, value: Number) -> Bool {
+  claim result
+    == if self is :span(span) {
+      value.units % 10 == 0 and span.low * 10 <= value.units <= span.high * 10
+    } else {
+      0 <= value <= 100
+    }
+
+  Number(@low()) <= value <= Number(@high()) and (@has_tenths() or is_whole(value))
+}
+
+// The number with these parts, if it's allowed.
+pub fn Input.number(self, whole: Int, tenth: Int = 0) -> Number? {
+  require 0 <= tenth <= 9
+
+  // Text can give a whole part that's too large for a Number.
+  if not (@low() <= whole <= @high()) { return none }
+  value = Number.units(whole * 10 + tenth)
+  if @allows(value) { value } else { none }
+}
+
 pub table Input.label(self) -> Text {
   :rate(:us, rate)   => "Our {rate.label.lower_ascii()}"
   :rate(:them, rate) => "Their {rate.label.lower_ascii()}"
@@ -51,21 +75,21 @@ pub fn Input.unit(self) -> Str {
   if self is :span(_) { "s" } else { "%" }
 }
 
-pub fn Input.value_in(self, setup: Setup) -> Int {
+pub fn Input.value_in(self, setup: Setup) -> Number {
   match self {
     :rate(side, rate) => rate_of(setup.team(side), rate)
-    :span(:shot) => setup.timing.shot
-    :span(:foul) => setup.timing.foul
-    :span(:rebound) => setup.timing.rebound
-    :span(:shot_clock) => setup.timing.shot_clock
-    :span(:reset) => setup.timing.reset
+    :span(:shot) => Number(setup.timing.shot)
+    :span(:foul) => Number(setup.timing.foul)
+    :span(:rebound) => Number(setup.timing.rebound)
+    :span(:shot_clock) => Number(setup.timing.shot_clock)
+    :span(:reset) => Number(setup.timing.reset)
     :overtime => setup.overtime
   }
 }
 
-// Returns the setup with this number changed, or none if the value is out of range.
-pub fn Input.set_in(self, setup: Setup, value: Int) -> Setup? {
-  claim (result is not none) == (@low() <= value <= @high())
+// Returns the setup with this number changed, or none if the value isn't allowed.
+pub fn Input.set_in(self, setup: Setup, value: Number) -> Setup? {
+  claim (result is not none) == @allows(value)
 
   // So the range that a field offers is no wider than what a Setup can hold.
   claim never panics
@@ -75,11 +99,11 @@ pub fn Input.set_in(self, setup: Setup, value: Int) -> Setup? {
     }
   }
 
-  if value < @low() or value > @high() { return none }
+  if not @allows(value) { return none }
   match self {
     :rate(:us, rate) => Setup { ..setup, us: with_rate(setup.us, rate, value) }
     :rate(:them, rate) => Setup { ..setup, them: with_rate(setup.them, rate, value) }
-    :span(span) => Setup { ..setup, timing: with_span(setup.timing, span, value) }
+    :span(span) => Setup { ..setup, timing: with_span(setup.timing, span, value.to_int(:down)) }
     :overtime => Setup { ..setup, overtime: value }
   }
 }
@@ -109,7 +133,7 @@ pub fn undo_reset(before: Setup, now: Setup) -> Setup {
   restored
 }
 
-table rate_of(team: Team, rate: Rate) -> Int {
+table rate_of(team: Team, rate: Rate) -> Number {
   _ | :two                => team.two
   _ | :three              => team.three
   _ | :free_throw         => team.free_throw
@@ -119,7 +143,7 @@ table rate_of(team: Team, rate: Rate) -> Int {
   _ | :late_foul          => team.late_foul
 }
 
-fn with_rate(team: Team, rate: Rate, value: Int) -> Team {
+fn with_rate(team: Team, rate: Rate, value: Number) -> Team {
   match rate {
     :two => Team { ..team, two: value }
     :three => Team { ..team, three: value }

@@ -18,3 +18,9 @@ test "each input names its own number" {
   expect Span.all.map(span => Input.span(span).value_in(setup)) == [8, 9, 0, 30, 17]
   expect Input.overtime.value_in(setup) == 11
 }
+
+test "a percentage can be set to a tenth, and seconds can't" {
+  expect Input.overtime.set_in(Setup {}, 99.9) == Setup { overtime: 99.9 }
+  expect Input.overtime.set_in(Setup {}, 100.1) is none
+  expect Input.span(:foul).set_in(Setup {}, 2.5) is none
+}

@@ -1,5 +1,6 @@
 // Writes an analysis as the parts of a link, and reads it back.
 import ./input { Input, all_inputs }
+import ./number { Number, write_number }
 import ./position { FoulCount, Fouls }
 import ./setup { Setup, ShotClockLeft, Team, Timing }
 import ./situation { Lead, Situation, TimeLeft, Turn }
@@ -46,7 +47,7 @@ fn read_game(margin: Str, seconds: Str, turn: Str) -> Situation? {
 
 // Every number is written, so that a link means the same even if the defaults change.
 pub fn write_setup(setup: Setup) -> Text {
-  all_inputs.map(input => "{input.value_in(setup)}").join("_")
+  all_inputs.map(input => write_number(input.value_in(setup))).join("_")
 }
 
 // Older links have all but the last number, which is the reset.
@@ -58,7 +59,7 @@ pub fn read_setup(text: Str) -> Setup? {
   claim (result is not none)
     == (parts.size is 19 | 20 and every i, part in parts { fits(all_inputs[i], part) })
   claim if result is some(read) {
-    every i, part in parts { parsed_int(part) == some(all_inputs[i].value_in(read)) }
+    every i, part in parts { tenths_in(part) == some(all_inputs[i].value_in(read).units) }
   }
 
   // When links had nineteen numbers, a rebound gave a full shot clock.
@@ -70,18 +71,42 @@ pub fn read_setup(text: Str) -> Setup? {
   var setup = Setup {}
   for i, number in numbers {
     invariant every done in 0..i {
-      parsed_int(parts[done]) == some(all_inputs[done].value_in(setup))
+      tenths_in(parts[done]) == some(all_inputs[done].value_in(setup).units)
     }
 
-    setup = try all_inputs[i].set_in(setup, try number.to_int())
+    setup = try all_inputs[i].set_in(setup, try read_number(all_inputs[i], number))
   }
 
   if numbers.size == older_size { setup.timing.reset = setup.timing.shot_clock }
   setup
 }
 
+fn read_number(input: Input, text: Str) -> Number? {
+  claim (result is not none) == fits(input, text)
+  claim if result is some(value) { tenths_in(text) == some(value.units) and input.allows(value) }
+  claim never panics
+
+  (whole, some(tenth)) = text.cut('.') else return input.number(try text.to_int())
+  if not input.has_tenths() or tenth.size != 1 { return none }
+  input.number(try whole.bytes.parse_digits(10), tenth: try tenth[0].to_digit(10))
+}
+
+// Only a percentage may have a decimal.
 spec fn fits(input: Input, part: [u8]) -> Bool {
-  parsed_int(part) is some(value) and input.low() <= value <= input.high()
+  if input is :span(span) {
+    return parsed_int(part) is some(seconds) and span.low <= seconds <= span.high
+  }
+
+  tenths_in(part) is some(tenths) and 0 <= tenths <= 1000
+}
+
+// A part is a whole number, or else digits, a point and one more digit.
+spec fn tenths_in(part: [u8]) -> Int? {
+  if parsed_int(part) is some(whole) { return whole * 10 }
+  point = part.size - 2
+  if point < 1 or part[point] != '.' { return none }
+  if not every i, c in part { i == point or '0' <= c <= '9' } { return none }
+  value_of_digits(part[..point], 10) * 10 + (Int(part[point + 1]) - '0')
 }
 
 pub proof fn situation_reads_back(situation: Situation) {

@@ -17,7 +17,7 @@ pub spec fn true_chance(setup: Setup, position: Position) -> Int {
     return best_of(setup, position, position.choices(setup.timing))
   }
 
-  if position.margin == 0 { return setup.overtime * certain / 100 }
+  if position.margin == 0 { return setup.overtime.units * certain / 1000 }
   if position.margin > 0 { certain } else { 0 }
 }
 

@@ -1,7 +1,7 @@
 // A second model of the game, to check the solver against. It shares no rule with the page: it
 // looks forward by plain recursion, uses floats, and has no limit on a lead unless it's given one.
 import ./position { Choice }
-import ./setup { Setup, Team }
+import ./setup { Percent, Setup, Team }
 
 pub type Plain { setup: Setup, safe_lead: Int?, known: Map<Moment, F64> = Map() }
 
@@ -119,7 +119,7 @@ pub fn Plain.free_throws(edit self, shots: Int, now: Moment) -> List<Weighed> {
   ]
 }
 
-fn Plain.rebound(edit self, rate: Int, now: Moment) -> F64 {
+fn Plain.rebound(edit self, rate: Percent, now: Moment) -> F64 {
   caught = now.after(@setup.timing.rebound)
   kept = @possession(Moment { ..caught, shot_clock: @reset() })
   share(rate) * kept + (1.0 - share(rate)) * @give_up(caught)
@@ -152,7 +152,7 @@ fn Plain.rates(self, is_us: Bool) -> Team {
   if is_us { @setup.us } else { @setup.them }
 }
 
-fn share(percent: Int) -> F64 { F64(percent) / 100.0 }
+fn share(percent: Percent) -> F64 { F64(percent) / 100.0 }
 
 fn highest(choices: [Weighed]) -> F64 { choices.map(it => it.chance).max() else panic("no choice") }
 

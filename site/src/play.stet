@@ -1,4 +1,5 @@
 // What can come of each choice, and how likely it is.
+import ./number { is_whole }
 import ./position { Choice, Fouls, Phase, Position, Seconds, shot_clock_if_on }
 import ./setup { Percent, PlaySeconds, Setup, Side }
 
@@ -6,7 +7,6 @@ import ./setup { Percent, PlaySeconds, Setup, Side }
 // all.
 pub const sure = 1_000_000_000
 pub const millionth = sure / 1_000_000
-const one_percent = sure / 100
 
 pub type Odds = Int where 0 <= it <= sure
 
@@ -84,7 +84,7 @@ fn defend(setup: Setup, from: Position) -> List<Outcome> {
 fn foul(setup: Setup, from: Position) -> List<Outcome> {
   // Only a team that's behind is looking to shoot as the foul comes.
   is_behind = if from.ball == :us { from.margin < 0 } else { from.margin > 0 }
-  late = if is_behind { setup.team(from.ball.other()).late_foul * one_percent } else { 0 }
+  late = if is_behind { odds_of(setup.team(from.ball.other()).late_foul) } else { 0 }
   taken = setup.timing.time_to_foul()
   clean = if from.has_foul_to_give() {
     outcome(setup, from, :foul_to_give, sure - late, taken, :defense)
@@ -108,15 +108,14 @@ fn shoot(setup: Setup, from: Position, basket: Event, rate: Percent) -> List<Out
   taken = min(setup.timing.shot, from.lower_clock())
   gets_shot = 100 - team.turnover
   (made, kept) = made_and_kept(gets_shot, rate, team.rebound, taken, setup.timing.shot)
-  missed = gets_shot * one_percent - made * millionth
-  [outcome(setup, from, basket, made * millionth, taken, :defense)]
-    + miss(setup, from, missed, kept * millionth, taken + setup.timing.rebound)
-    + [outcome(setup, from, :turnover, team.turnover * one_percent, taken, :defense)]
+  [outcome(setup, from, basket, made, taken, :defense)]
+    + miss(setup, from, odds_of(gets_shot) - made, kept, taken + setup.timing.rebound)
+    + [outcome(setup, from, :turnover, odds_of(team.turnover), taken, :defense)]
 }
 
-// The millionths for a basket, and for a miss that the offense rebounds. A shot that gets only part
-// of the time that it needs keeps that part of its rate. One is rounded down and the other up, so
-// that what's left for the defense is less than a millionth off too.
+// The odds of a basket, and of a miss that the offense rebounds. A shot that gets only part of the
+// time that it needs keeps that part of its rate. One is rounded down and the other up, so that
+// what's left for the defense is no further off than they are.
 fn made_and_kept(
   gets_shot: Percent,
   rate: Percent,
@@ -125,43 +124,35 @@ fn made_and_kept(
   needed: PlaySeconds,
 ) -> (Odds, Odds) {
   require 1 <= taken <= needed
-  spec misses = gets_shot * (100 * needed - rate * taken)
-  spec rest = gets_shot * 10_000 - result.0 - result.1
-  claim 0 <= gets_shot * (rate * taken) * 100 - result.0 * needed < needed
-  claim 0 <= result.1 * needed - misses * rebound < needed
-  claim rest >= 0 and (rest == 0) == (misses * (100 - rebound) == 0)
   claim never panics
 
-  makes = rate * taken
-  made = gets_shot * makes * 100 / needed
-  kept = (gets_shot * (100 * needed - makes) * rebound).ceil_div(needed)
+  makes = rate.units * taken
+  made = gets_shot.units * makes * 1000 / needed
+  kept = (gets_shot.units * (1000 * needed - makes) * rebound.units).ceil_div(needed)
 
-  // Rounding can't use up the defense's share. In a hurry it's too large, and otherwise it's exact.
-  spec lost = misses * (100 - rebound)
-  prove (gets_shot * one_percent - made - kept) * needed > lost - needed
-  prove if taken < needed {
-    100 * needed - makes >= 100
-  } else {
-    misses == gets_shot * (100 - rate) * needed
+  // Whole rates are rounded to a millionth, so that links that have been sent keep their answers.
+  if is_whole(gets_shot) and is_whole(rate) and is_whole(rebound) {
+    return (made / millionth * millionth, kept.ceil_div(millionth) * millionth)
   }
 
-  prove lost == 0 or lost >= needed
   (made, kept)
 }
 
 fn free_throw(setup: Setup, from: Position, rate: Percent) -> List<Outcome> {
   if from.phase == :one_free_throw {
-    kept = (100 - rate) * 100 * setup.team(from.ball).free_throw_rebound * millionth
-    made = outcome(setup, from, :made_free_throw, rate * one_percent, 0, :defense)
-    return [made] + miss(setup, from, (100 - rate) * one_percent, kept, setup.timing.rebound)
+    kept = (100 - rate).units * 1000 * setup.team(from.ball).free_throw_rebound.units
+    made = outcome(setup, from, :made_free_throw, odds_of(rate), 0, :defense)
+    return [made] + miss(setup, from, odds_of(100 - rate), kept, setup.timing.rebound)
   }
 
   phase: Phase = if from.phase == :two_free_throws { :one_free_throw } else { :two_free_throws }
   [
-    outcome(setup, from, :made_free_throw, rate * one_percent, 0, phase),
-    outcome(setup, from, :missed, (100 - rate) * one_percent, 0, phase),
+    outcome(setup, from, :made_free_throw, odds_of(rate), 0, phase),
+    outcome(setup, from, :missed, odds_of(100 - rate), 0, phase),
   ]
 }
+
+fn odds_of(rate: Percent) -> Odds { rate.units * (sure / 1000) }
 
 // Shares out a miss by who gets the rebound. Of its odds, the offense gets those that are `kept`.
 fn miss(setup: Setup, from: Position, odds: Odds, kept: Odds, taken: Int) -> List<Outcome> {

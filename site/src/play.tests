@@ -189,3 +189,31 @@ test "a foul to give on the last of the shot clock starts play again, with the r
   late = Position { ..at(30, 0, :us, :late_defense, shot_clock: 2), fouls: Fouls { them: 1 } }
   expect results(late, :foul)[0].2 == at(28, 0, :us, :defense, shot_clock: 16)
 }
+
+fn odds_of_a_three(us: Team, shot: Int, shot_clock: ShotClockLeft?) -> List<Int> {
+  setup = Setup { us, timing: Timing { shot } }
+  results(at(20, 0, :us, :offense, shot_clock: shot_clock), :shoot_three, setup: setup)
+    .map(it => it.1)
+}
+
+test "the odds from three rates with tenths are exact" {
+  // 89.9% × 64.7% is 58.1653% that miss, and 28.3% of those is 16.4607799%.
+  expect odds_of_a_three(Team { three: 35.3, turnover: 10.1, rebound: 28.3 }, 5, none)
+    == [317_347_000, 164_607_799, 417_045_201, 101_000_000]
+}
+
+test "the least likely outcome still has odds, even in a hurry" {
+  us = Team { three: 99.9, turnover: 99.9, rebound: 0.1 }
+  expect odds_of_a_three(us, 5, none) == [999_000, 1, 999, 999_000_000]
+
+  // 0.1% × 0.1% ÷ 12 is 83.3 billionths.
+  expect odds_of_a_three(Team { ..us, three: 0.1, rebound: 99.9 }, 12, 1)
+    == [83, 998_917, 1000, 999_000_000]
+}
+
+test "a hurried shot is rounded to a billionth if any of its three rates has a tenth" {
+  expect odds_of_a_three(Team { three: 33.1 }, 7, 1)[0] == 42_557_142
+  expect odds_of_a_three(Team { turnover: 10.1 }, 7, 1)[0] == 42_381_428
+  expect odds_of_a_three(Team { rebound: 28.1 }, 7, 1)[0] == 42_428_571
+  expect odds_of_a_three(Team { two: 50.1 }, 7, 1)[0] == 42_428_000
+}

@@ -2,6 +2,7 @@
 import widgets/toasts
 import ./analysis
 import ./input { Input, Rate, Span, undo_reset }
+import ./number { Number, write_number }
 import ./setup { Setup }
 
 pub view Rates() {
@@ -54,7 +55,7 @@ action reset() {
 }
 
 // What's being typed in a field, what the field held beforehand, and what it now stands for.
-data Draft { text: Text, before: Int, number: Int }
+data Draft { text: Text, before: Number, number: Number }
 
 view Field(input: Input) {
   var draft: Draft? = none
@@ -78,8 +79,8 @@ view Field(input: Input) {
       aria-label="{input.label()}, slider"
       min={input.low()}
       max={input.high()}
-      value={@number}
-      on.input={analysis.enter(input, value)}
+      value={@number.to_int(:half_up)}
+      on.input={analysis.enter(input, Number(value))}
     />
     <input
       class="entry"
@@ -87,7 +88,7 @@ view Field(input: Input) {
       autocomplete="off"
       aria-label={input.label()}
       aria-invalid={@is_invalid}
-      value={@typed?.text else "{@number}"}
+      value={@typed?.text else write_number(@number)}
       on.input={type_in(value)}
       on.keydown.enter={if not @is_invalid { @draft = none }}
       on.blur={@draft = none}
@@ -99,7 +100,4 @@ view Field(input: Input) {
   </div>
 }
 
-fn parse(input: Input, text: Str) -> Int? {
-  number = try text.trim().to_int()
-  if input.low() <= number <= input.high() { number } else { none }
-}
+fn parse(input: Input, text: Str) -> Number? { input.number(try text.trim().to_int()) }

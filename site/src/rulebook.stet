@@ -93,11 +93,13 @@ pub proof fn fouls_to_give_are_used_up(setup: Setup, from: Position, choice: Cho
 pub proof fn odds_follow_from_the_rates(setup: Setup, from: Position, choice: Choice) {
   require from.choices(setup.timing).has(choice)
 
-  // Odds are less than a millionth off, so they're exact wherever they come out even.
-  spec parts = setup.timing.shot
+  // Odds are less than one step off, so they're exact wherever they come out even.
+  spec (parts, step) = (setup.timing.shot, rounding_step(setup, from, choice))
   claim every outcome in outcomes(setup, from, choice) {
-    (outcome.odds * parts - exact_odds(setup, from, choice, outcome.event)).abs() < parts
+    (outcome.odds * parts - exact_odds(setup, from, choice, outcome.event)).abs() < step * parts
   }
+
+  claim step == 1 or every outcome in outcomes(setup, from, choice) { outcome.odds % 1000 == 0 }
 
   // The harm would be a shot that could go in, but is rounded down to one that can't.
   claim every outcome in outcomes(setup, from, choice) {
@@ -160,52 +162,60 @@ spec fn shot_clock_after(setup: Setup, from: Position, outcome: Outcome) -> Int 
   if outcome.event == :foul_to_give { max(left, reset) } else { left }
 }
 
+// In billionths. It's a millionth for a shot whose three rates are whole.
+spec fn rounding_step(setup: Setup, from: Position, choice: Choice) -> Int {
+  if choice is not :shoot_two | :shoot_three { return 1 }
+  team = if from.ball == :us { setup.us } else { setup.them }
+  makes = if choice == :shoot_two { team.two } else { team.three }
+  if makes % 1 == 0 and team.turnover % 1 == 0 and team.rebound % 1 == 0 { 1000 } else { 1 }
+}
+
 // A shot with part of the time that it needs keeps that part of its odds, and the rest go to the
-// miss. So that nothing is rounded, a millionth has as many parts as a shot takes seconds.
+// miss. So that nothing is rounded, a billionth has as many parts as a shot takes seconds.
 spec fn exact_odds(setup: Setup, from: Position, choice: Choice, event: Event) -> Int {
   (left, needed) = (time_left(from), setup.timing.shot)
-  usual = millionths(setup, from, choice, event)
+  usual = billionths(setup, from, choice, event)
   if choice is not :shoot_two | :shoot_three or left >= needed { return usual * needed }
   team = if from.ball == :us { setup.us } else { setup.them }
-  makes = (if choice == :shoot_two { team.two } else { team.three }) * left
-  (shoots, misses) = (100 - team.turnover, 100 * needed - makes)
+  makes = (if choice == :shoot_two { team.two.units } else { team.three.units }) * left
+  (shoots, misses) = (1000 - team.turnover.units, 1000 * needed - makes)
   match event {
-    :made_two | :made_three => shoots * makes * 100
-    :missed => shoots * misses * 100
-    :offensive_rebound => shoots * misses * team.rebound
-    :defensive_rebound => shoots * misses * (100 - team.rebound)
+    :made_two | :made_three => shoots * makes * 1000
+    :missed => shoots * misses * 1000
+    :offensive_rebound => shoots * misses * team.rebound.units
+    :defensive_rebound => shoots * misses * (1000 - team.rebound.units)
     else => usual * needed
   }
 }
 
-// With no hurry, each event's odds are the product of three percentages.
-spec fn millionths(setup: Setup, from: Position, choice: Choice, event: Event) -> Int {
+// With no hurry, each event's odds are the product of three percentages, in tenths.
+spec fn billionths(setup: Setup, from: Position, choice: Choice, event: Event) -> Int {
   (offense, defense) = if from.ball == :us {
     (setup.us, setup.them)
   } else {
     (setup.them, setup.us)
   }
 
-  late = if lead(from) < 0 { defense.late_foul } else { 0 }
+  late = if lead(from) < 0 { defense.late_foul.units } else { 0 }
   at_line = choice is :try_to_make | :miss_on_purpose
-  shoots = if at_line { 100 } else { 100 - offense.turnover }
-  rebounds = if at_line { offense.free_throw_rebound } else { offense.rebound }
+  shoots = if at_line { 1000 } else { 1000 - offense.turnover.units }
+  rebounds = if at_line { offense.free_throw_rebound.units } else { offense.rebound.units }
   makes = match choice {
-    :shoot_two => offense.two
-    :shoot_three => offense.three
-    :try_to_make => offense.free_throw
+    :shoot_two => offense.two.units
+    :shoot_three => offense.three.units
+    :try_to_make => offense.free_throw.units
     else => 0
   }
 
   match event {
-    :no_foul | :clock_run_down => 100 * 100 * 100
-    :fouled | :foul_to_give => (100 - late) * 100 * 100
-    :fouled_on_three => late * 100 * 100
-    :turnover => offense.turnover * 100 * 100
-    :made_two | :made_three | :made_free_throw => shoots * makes * 100
-    :missed => shoots * (100 - makes) * 100
-    :offensive_rebound => shoots * (100 - makes) * rebounds
-    :defensive_rebound => shoots * (100 - makes) * (100 - rebounds)
+    :no_foul | :clock_run_down => 1000 * 1000 * 1000
+    :fouled | :foul_to_give => (1000 - late) * 1000 * 1000
+    :fouled_on_three => late * 1000 * 1000
+    :turnover => offense.turnover.units * 1000 * 1000
+    :made_two | :made_three | :made_free_throw => shoots * makes * 1000
+    :missed => shoots * (1000 - makes) * 1000
+    :offensive_rebound => shoots * (1000 - makes) * rebounds
+    :defensive_rebound => shoots * (1000 - makes) * (1000 - rebounds)
   }
 }
 

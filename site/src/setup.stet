@@ -1,6 +1,7 @@
 // What an analyst tells the model about the two teams, and about how long things take.
+import ./number { Number }
 
-pub type Percent = Int where 0 <= it <= 100
+pub type Percent = Number where 0 <= it <= 100
 
 // A shot or a foul takes at least a second, which is what brings every game to an end.
 pub type PlaySeconds = Int where 1 <= it <= 12

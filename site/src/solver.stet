@@ -206,7 +206,7 @@ fn weigh(setup: Setup, scope: Scope, later: Rows, position: Position, choice: Ch
 }
 
 table final_chance(setup: Setup, margin: Margin) -> Chance {
-  _ | 0   => setup.overtime * (certain / 100)
+  _ | 0   => setup.overtime.units * (certain / 1000)
   _ | 1.. => certain
   _ | _   => 0
 }

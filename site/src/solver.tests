@@ -1,3 +1,5 @@
+import ./input { all_inputs }
+import ./number { Number }
 import ./plain { Moment, Plain, Weighed }
 import ./position { Seconds }
 import ./setup { Team, Timing }
@@ -96,6 +98,22 @@ test "short games agree with the plain model, whatever the rates" (
   seconds: ShortClock,
 ) {
   set_time_limit(120s)
+  expect_agreement(setup, Scope { ..asked, seconds }, 4)
+}
+
+// Few drawn setups have whole rates, whose hurried shots are rounded in their own way.
+test "short games agree with the plain model, whatever the whole rates" (
+  drawn: Setup,
+  asked: Scope,
+  seconds: ShortClock,
+) {
+  set_time_limit(120s)
+  var setup = drawn
+  for input in all_inputs {
+    whole = Number(input.value_in(drawn).to_int(:half_up))
+    setup = input.set_in(setup, whole) else panic("a range's ends are whole")
+  }
+
   expect_agreement(setup, Scope { ..asked, seconds }, 4)
 }
 

@@ -2,14 +2,15 @@
 import ./advice { Advice, advise }
 import ./input { Input, all_inputs }
 import ./model { certain, true_chance, true_chance_after }
+import ./number { Number }
 import ./setup { Setup }
 import ./situation { Situation }
 import ./solver { solve }
 
-pub data Trial { value: Int, advice: Advice, changes_call: Bool }
+pub data Trial { value: Number, advice: Advice, changes_call: Bool }
 
 // A trial is none if the number is already at that end of its range.
-pub data Pair { input: Input, value: Int, lower: Trial?, higher: Trial?, swing: Int }
+pub data Pair { input: Input, value: Number, lower: Trial?, higher: Trial?, swing: Int }
 
 pub fn Pair.changes_call(self) -> Bool {
   (@lower?.changes_call else false) or (@higher?.changes_call else false)
@@ -49,17 +50,24 @@ pub fn ranked(pairs: [Pair]) -> List<Pair> {
   sorted
 }
 
-table nudge(input: Input) -> Int {
+table nudge(input: Input) -> Number {
   :span(:shot_clock | :reset) => 6
   :span(_)                    => 1
   else                        => 10
 }
 
-fn try_one(setup: Setup, situation: Situation, usual: Advice, input: Input, change: Int) -> Trial? {
-  spec target = (input.value_in(setup) + change).clamp(input.low(), input.high())
+fn try_one(
+  setup: Setup,
+  situation: Situation,
+  usual: Advice,
+  input: Input,
+  change: Number,
+) -> Trial? {
+  require change == nudge(input) or change == -nudge(input)
+  spec target = (input.value_in(setup) + change).clamp(Number(input.low()), Number(input.high()))
   claim is_right_trial(setup, situation, usual, input, target, result)
 
-  value = (input.value_in(setup) + change).clamp(input.low(), input.high())
+  value = (input.value_in(setup) + change).clamp(Number(input.low()), Number(input.high()))
   if value == input.value_in(setup) { return none }
   advice = advise(solve(try input.set_in(setup, value), situation.scope()), situation)
   Trial { value, advice, changes_call: is_different(advice, usual) }
@@ -89,8 +97,16 @@ spec fn is_marked(pair: Pair) -> Bool {
 // other time one.
 spec fn is_right_pair(setup: Setup, situation: Situation, usual: Advice, pair: Pair) -> Bool {
   input = pair.input
-  step = if input is :span(:shot_clock | :reset) { 6 } else if input is :span(_) { 1 } else { 10 }
-  (lower, higher) = (max(pair.value - step, input.low()), min(pair.value + step, input.high()))
+  step: Number = if input is :span(:shot_clock | :reset) {
+    6
+  } else if input is :span(_) {
+    1
+  } else {
+    10
+  }
+
+  lower = max(pair.value - step, Number(input.low()))
+  higher = min(pair.value + step, Number(input.high()))
   swing = (pair.higher?.advice else usual).chance() - (pair.lower?.advice else usual).chance()
   pair.value == input.value_in(setup)
     and is_right_trial(setup, situation, usual, input, lower, pair.lower)
@@ -104,7 +120,7 @@ spec fn is_right_trial(
   situation: Situation,
   usual: Advice,
   input: Input,
-  value: Int,
+  value: Number,
   trial: Trial?,
 ) -> Bool {
   opaque

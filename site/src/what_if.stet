@@ -4,6 +4,7 @@ import worker
 import extra/data_table
 import ./analysis
 import ./input { Input, all_inputs }
+import ./number { write_number }
 import ./setup { Setup }
 import ./situation { Situation }
 import ./trials { Pair, Trial }
@@ -87,7 +88,8 @@ view Trials(report: Report) {
         "lower" => <Result input={pair.input} trial={pair.lower} situation={report.situation}/>
         "higher" => <Result input={pair.input} trial={pair.higher} situation={report.situation}/>
         else => <span>
-          "{row.number} " <span class="muted">"now {pair.value}{pair.input.unit()}"</span>
+          "{row.number} "
+          <span class="muted">"now {write_number(pair.value)}{pair.input.unit()}"</span>
         </span>
       }
     }
@@ -107,7 +109,7 @@ view Result(input: Input, trial: Trial?, situation: Situation) {
       disabled={not @is_current}
       on.click={analysis.enter(input, tried.value)}
     >
-      <span class="muted">"At {tried.value}{input.unit()} "</span>
+      <span class="muted">"At {write_number(tried.value)}{input.unit()} "</span>
       <b>"{words.call(tried.advice, situation.turn.phase)} "</b>
       <span>{words.percent(tried.advice.chance())}</span>
     </button>
