@@ -10,7 +10,7 @@ p small { color: var(--muted-foreground); font-weight: 400; }
 .single + .heads { margin-top: 0.5rem; }
 h3 { color: var(--muted-foreground); font-size: 0.72rem; letter-spacing: 0.14em; text-transform: uppercase; }
 
-.field { position: relative; display: grid; grid-template-columns: minmax(0, 1fr) 2.4rem 0.7rem; gap: 0.3rem; align-items: center; }
+.field { position: relative; display: grid; grid-template-columns: minmax(0, 1fr) 3rem 0.7rem; gap: 0.3rem; align-items: center; }
 .field input { width: 100%; min-width: 0; min-height: 0; height: 1.65rem; }
 .field .entry { padding: 0 0.3rem; text-align: right; font-variant-numeric: tabular-nums; }
 .field span { color: var(--muted-foreground); font-size: 0.8rem; }

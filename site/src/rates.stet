@@ -4,6 +4,7 @@ import ./analysis
 import ./input { Input, Rate, Span, undo_reset }
 import ./number { Number, write_number }
 import ./setup { Setup }
+import ./typing { read_typed }
 
 pub view Rates() {
   live timing = analysis.setup.timing
@@ -63,12 +64,12 @@ view Field(input: Input) {
 
   // A draft is out of date once something else has changed the number.
   live typed = if @draft is some(draft) and draft.number == @number { draft } else { none }
-  live is_invalid = @typed is some(typed) and parse(input, typed.text) is none
+  live is_invalid = @typed is some(typed) and read_typed(input, typed.text.trim()) is none
 
   // Typing "150" passes through 1 and 15, so text that's refused puts back the earlier number.
   fn type_in(text: Str) {
     before = @typed?.before else @number
-    entered = parse(input, text) else before
+    entered = read_typed(input, text.trim()) else before
     @draft = Draft { text, before, number: entered }
     analysis.enter(input, entered)
   }
@@ -80,11 +81,12 @@ view Field(input: Input) {
       min={input.low()}
       max={input.high()}
       value={@number.to_int(:half_up)}
+      aria-valuetext={write_number(@number)}
       on.input={analysis.enter(input, Number(value))}
     />
     <input
       class="entry"
-      inputmode="numeric"
+      inputmode={if input.has_tenths() { "decimal" } else { "numeric" }}
       autocomplete="off"
       aria-label={input.label()}
       aria-invalid={@is_invalid}
@@ -94,10 +96,15 @@ view Field(input: Input) {
       on.blur={@draft = none}
     />
     <span>{input.unit()}</span>
-    if @is_invalid {
-      <small role="alert">"Enter a whole number from {input.low()} to {input.high()}."</small>
-    }
+    if @is_invalid { <small role="alert">{complaint(input)}</small> }
   </div>
 }
 
-fn parse(input: Input, text: Str) -> Number? { input.number(try text.trim().to_int()) }
+fn complaint(input: Input) -> Text {
+  range = "from {input.low()} to {input.high()}"
+  if input.has_tenths() {
+    "Enter a number {range}, with one decimal at most."
+  } else {
+    "Enter a whole number {range}."
+  }
+}

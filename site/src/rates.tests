@@ -1,6 +1,9 @@
-import test_tabs { css, open_blank_tab, open_tab }
+import test_tabs { css, open_blank_tab, open_tab, wait }
+import ./input { all_inputs }
 
 with test_tabs
+
+const not_a_percentage = "Enter a number from 0 to 100, with one decimal at most."
 
 test "each number that's entered reaches the chances" {
   tab = open_tab("/")
@@ -21,10 +24,10 @@ test "each number that's entered reaches the chances" {
 
 test "text that isn't a number in range is explained, and changes nothing" {
   set_time_limit(120s)
-  for text in ["", "abc", "33.5", "-1", "101", "99999999999999999999"] {
+  for text in ["", "abc", "33.55", "-1", "101", "99999999999999999999"] {
     tab = open_tab("/")
     tab.type("Their threes", text)
-    expect tab.texts(css(".field small")) == ["Enter a whole number from 0 to 100."]
+    expect tab.texts(css(".field small")) == [not_a_percentage]
     expect tab.texts(css(".verdict li b")) == ["87.9%", "86.7%"]
     tab.focus("Our threes")
     expect tab.value("Their threes") == "33" and tab.count(css(".field small")) == 0
@@ -123,5 +126,83 @@ test "a field keeps the last number that was entered, whichever edit follows whi
     if not it.has_slip { entered = i }
     expect tab.value("Their threes, slider") == "{entered}"
     expect tab.count(css(".field small")) == if it == :slip_entered { 1 } else { 0 }
+  }
+}
+
+test "a percentage is written with a point once its edit ends, or with no decimal if it's whole" {
+  tab = open_tab("/")
+  for (text, shown) in [("47,5", "47.5"), ("48.0", "48"), (" 47.5 ", "47.5"), ("48.", "48")] {
+    tab.type("Our twos", text)
+    expect tab.value("Our twos") == text and tab.count(css(".field small")) == 0
+    tab.focus("Our threes")
+    expect tab.value("Our twos") == shown
+  }
+}
+
+test "there's no complaint on the way to typing a tenth, which can flip the call" {
+  tab = open_tab("/?game=2_4_theirs")
+  tab.type("Their threes", "3")
+  for (key, call) in [("5", "Defend"), (".", "Defend"), ("4", "Foul")] {
+    tab.press(key)
+    expect tab.count(css(".field small")) == 0 and tab.texts(css(".verdict h2")) == [call]
+  }
+
+  expect tab.value("Their threes") == "35.4" and tab.is_visible("The call · we win 74.7%")
+  expect tab.texts(css(".verdict li b")) == ["74.5%", "74.7%"]
+}
+
+test "a bad decimal is explained, and puts back the rate with its tenth" {
+  set_time_limit(120s)
+  tab = open_tab("/")
+  tab.type("Our twos", "47,5")
+  tab.press("enter")
+  for text in ["47.55", ".475", "100.1", "4.7.5"] {
+    for typed in 1..=text.size { tab.type("Our twos", text[..typed]) }
+    expect tab.texts(css(".field small")) == [not_a_percentage]
+    tab.focus("Our threes")
+    expect tab.value("Our twos") == "47.5"
+  }
+}
+
+test "each percentage takes a tenth and has a keypad with a point, and no time does" {
+  set_time_limit(120s)
+  tab = open_tab("/")
+  for input in all_inputs {
+    tab.type(input.label(), "2.5")
+    keypad = tab.attribute(input.label(), "inputmode")
+    complaints = tab.texts(css(".field small"))
+    if input is :span(span) {
+      expect keypad == "numeric"
+      expect complaints == ["Enter a whole number from {span.low} to {span.high}."]
+    } else {
+      expect keypad == "decimal" and complaints.is_empty()
+    }
+  }
+
+  wait(250ms)
+  expect tab.address().ends_with("numbers={"2.5_".repeat(14)}5_2_1_24_2.5_14")
+}
+
+test "a slider moves by whole points, and leaves its rate alone until it's moved" {
+  set_time_limit(120s)
+  tab = open_tab("/")
+  tab.type("Their threes", "35.6")
+  tab.focus("Their threes, slider")
+  tab.press("tab")
+  expect tab.value("Their threes") == "35.6" and tab.value("Their threes, slider") == "36"
+  expect tab.attribute("Their threes, slider", "aria-valuetext") == "35.6"
+  tab.press_in("Their threes, slider", "right")
+  expect tab.value("Their threes") == "37"
+}
+
+test "the widest percentages fit in their field on a phone" {
+  set_time_limit(120s)
+  tab = open_blank_tab()
+  tab.add_touch_screen()
+  tab.resize(320, 700)
+  tab.visit("/")
+  for text in ["99.9", "100"] {
+    tab.type("Their threes", text)
+    expect not tab.overflows_horizontally("Their threes")
   }
 }
