@@ -202,3 +202,17 @@ test "a walk follows a change of the times, though its old readings of the shot 
   tab.click("Our fouls to give: 0")
   expect tab.texts(css("nav button")) == ["Start"]
 }
+
+test "a rate's tenth counts in the odds" {
+  tab = open_tab("/?game=-2_20_ours")
+  tab.type("Our threes", "36.4")
+  expect tab.texts(css(".verdict .eyebrow, .verdict h2"))
+    == ["The call · we win 24.7%", "Quick three"]
+  tab.click(css(".node .title", text: "We take a quick three"))
+  expect tab.texts(css(".level-1 > li > .node > :is(.odds, .title)")) == [
+    "32.8%", "The three is good",
+    "16.0%", "Miss, our rebound",
+    "41.2%", "Miss, their rebound",
+    "10.0%", "Turnover",
+  ]
+}

@@ -178,3 +178,11 @@ test "every square has the scoreboard's shot clock and fouls, and picking one ke
   expect tab.texts(css(".reading, .minor-reading, .counts [aria-pressed=true]"))
     == ["Up 1", "0:06", "6 s", "1", "0"]
 }
+
+test "a rate's tenth counts in the squares" {
+  tab = open_tab("/")
+  tab.type("Their threes", "35")
+  expect tab.attribute(css("#square-2-4"), "aria-label") == "Up 2, 0:04: Defend. We win 74.8%."
+  tab.type("Their threes", "35.4")
+  expect tab.attribute(css("#square-2-4"), "aria-label") == "Up 2, 0:04: Foul. We win 74.7%."
+}

@@ -75,3 +75,44 @@ test "a link's game is taken with all six parts in range, or else pointed out" {
     expect tab.is_visible("The link's score and clock couldn't be read, so this is an example.")
   }
 }
+
+fn link_with(their_free_throws: Str, fouling: Str = "2") -> Text {
+  "/?game=1_13_theirs_full_0_0"
+    + "&numbers=50_33_76_28_14_10_4_50_33_{their_free_throws}_28_14_10_4_5_{fouling}_1_24_50_14"
+}
+
+test "a link brings a rate's tenth, and so do Undo and a copy of the link" {
+  tab = open_tab(link_with("74.4"))
+  expect tab.texts(css(".verdict h2, .verdict li b, .toast")) == ["Defend", "55.0%", "54.9%"]
+  tab.click("Reset")
+  expect tab.value("Their free throws") == "76"
+  tab.click("Undo")
+  expect tab.value("Their free throws") == "74.4"
+  tab.click("Copy link")
+  expect (tab.copied() else "").ends_with(link_with("74.4"))
+}
+
+test "a reload keeps every tenth" {
+  tab = open_tab("/")
+  tab.type("Our late fouls", "0,1")
+  tab.type("We win overtime", "99.9")
+  wait(250ms)
+  tab.reload()
+  expect tab.value("Our late fouls") == "0.1" and tab.value("We win overtime") == "99.9"
+  expect tab.count(css(".toast")) == 0
+}
+
+test "a link's whole rate comes to be written with no decimal" {
+  tab = open_tab(link_with("74.0"))
+  expect tab.texts(css(".verdict .eyebrow, .verdict h2, .toast"))
+    == ["The call · we win 55.1%", "Foul"]
+  wait(250ms)
+  expect tab.address().ends_with(link_with("74"))
+}
+
+test "any other decimal in a link is pointed out" {
+  (rate, fouling) = each(("74.45", "2"), ("74.", "2"), ("74,4", "2"), ("74.4", "2.0"))
+  tab = open_tab(link_with(rate, fouling: fouling))
+  expect tab.is_visible("The link's rates couldn't be read, so these are the usual ones.")
+  expect tab.value("Their free throws") == "76"
+}

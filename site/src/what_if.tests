@@ -129,3 +129,24 @@ test "the trials are played with the fouls to give" {
   expect tab.texts(css("tbody tr:last-child td"))
     == ["Shot clock reset now 14s", "At its limit", "At 20s Foul 62.8%"]
 }
+
+test "the trials keep a rate's tenth, and so does picking one" {
+  tab = open_tab("/?game=2_4_theirs")
+  tab.type("Their threes", "35.4")
+  wait(1s)
+  cells = tab.texts(css("tbody td")).join(" | ")
+  expect cells.contains("Their threes now 35.4% | At 25.4% Defend 81.7% | At 45.4% Foul 74.6%")
+  tab.click(css(".result", text: "At 25.4% Defend 81.7%"))
+  expect tab.value("Their threes") == "25.4" and tab.is_visible("The call · we win 81.7%")
+}
+
+test "a rate with a tenth is tried no further than 0 or 100" {
+  tab = open_tab("/?game=2_4_theirs")
+  tab.type("Our late fouls", "4.5")
+  tab.type("Our free throws", "99.9")
+  wait(1s)
+  tab.click("Show all 20")
+  rates = tab.texts(css("tbody .muted")).join(" | ")
+  expect rates.contains("now 4.5% | At 0% | At 14.5%")
+  expect rates.contains("now 99.9% | At 89.9% | At 100%")
+}
