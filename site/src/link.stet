@@ -113,7 +113,25 @@ pub proof fn situation_reads_back(situation: Situation) {
   claim read_situation(write_situation(situation)) == situation
 }
 
-pub proof fn setup_reads_back(setup: Setup) { claim read_setup(write_setup(setup)) == setup }
+pub proof fn setup_reads_back(setup: Setup) {
+  claim read_setup(write_setup(setup)) == setup
+
+  spec written = all_inputs.map(input => write_number(input.value_in(setup)))
+  prove every i, input in all_inputs {
+    fits(input, written[i])
+      and tenths_in(written[i]) == some(input.value_in(setup).units)
+      and not written[i].has('_')
+  } by {
+    part_reads_back(input, input.value_in(setup))
+  }
+}
+
+proof fn part_reads_back(input: Input, value: Number) {
+  require input.allows(value)
+
+  spec written = write_number(value)
+  claim fits(input, written) and tenths_in(written) == some(value.units) and not written.has('_')
+}
 
 test "a link reads back as it was written" (situation: Situation, setup: Setup) {
   expect read_situation(write_situation(situation)) == situation

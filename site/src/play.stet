@@ -124,11 +124,35 @@ fn made_and_kept(
   needed: PlaySeconds,
 ) -> (Odds, Odds) {
   require 1 <= taken <= needed
+  spec are_whole = is_whole(gets_shot) and is_whole(rate) and is_whole(rebound)
+  spec limit = if are_whole { millionth * needed } else { needed }
+  spec baskets = gets_shot.units * (rate.units * taken) * 1000
+  spec misses = gets_shot.units * (1000 * needed - rate.units * taken)
+  spec rebounds = misses * rebound.units
+  spec lost = misses * (1000 - rebound.units)
+  spec rest = odds_of(gets_shot) - result.0 - result.1
+  claim 0 <= baskets - result.0 * needed < limit and (result.0 == 0) == (baskets == 0)
+  claim 0 <= result.1 * needed - rebounds < limit and (result.1 == 0) == (rebounds == 0)
+  claim rest >= 0 and (rest == 0) == (lost == 0)
+  claim not are_whole or (result.0 % millionth == 0 and result.1 % millionth == 0)
   claim never panics
 
   makes = rate.units * taken
   made = gets_shot.units * makes * 1000 / needed
   kept = (gets_shot.units * (1000 * needed - makes) * rebound.units).ceil_div(needed)
+
+  // Rounding can't use up the defense's share. In a hurry it's too large, and otherwise it's exact.
+  prove (odds_of(gets_shot) - made - kept) * needed > lost - needed
+  prove if taken < needed {
+    1000 * needed - makes >= 1000
+  } else {
+    misses == gets_shot.units * (1000 - rate.units) * needed
+  }
+
+  spec least = if are_whole { 10 } else { 1 }
+  prove misses == 0 or misses >= least * least * needed
+  prove lost == 0 or lost >= misses * least
+  prove lost == 0 or lost >= limit
 
   // Whole rates are rounded to a millionth, so that links that have been sent keep their answers.
   if is_whole(gets_shot) and is_whole(rate) and is_whole(rebound) {

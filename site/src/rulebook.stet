@@ -105,6 +105,68 @@ pub proof fn odds_follow_from_the_rates(setup: Setup, from: Position, choice: Ch
   claim every outcome in outcomes(setup, from, choice) {
     (outcome.odds == 0) == (exact_odds(setup, from, choice, outcome.event) == 0)
   }
+
+  if choice is :shoot_two | :shoot_three {
+    shots_are_rounded(setup, from, choice)
+  } else {
+    the_rest_are_exact(setup, from, choice)
+  }
+}
+
+proof fn shots_are_rounded(setup: Setup, from: Position, choice: Choice) {
+  require from.choices(setup.timing).has(choice) and choice is :shoot_two | :shoot_three
+
+  spec (parts, step) = (setup.timing.shot, rounding_step(setup, from, choice))
+  claim every outcome in outcomes(setup, from, choice) {
+    exact = exact_odds(setup, from, choice, outcome.event)
+    (outcome.odds * parts - exact).abs() < step * parts
+      and (outcome.odds == 0) == (exact == 0)
+      and (step == 1 or outcome.odds % 1000 == 0)
+  }
+
+  // A shot that isn't hurried is one that gets all of its time.
+  spec team = if from.ball == :us { setup.us } else { setup.them }
+  spec rate = if choice == :shoot_two { team.two } else { team.three }
+  spec basket: Event = if choice == :shoot_two { :made_two } else { :made_three }
+  spec makes = rate.units * min(parts, time_left(from))
+  spec shoots = 1000 - team.turnover.units
+  spec misses = shoots * (1000 * parts - makes)
+  prove exact_odds(setup, from, choice, basket) == shoots * makes * 1000
+  prove exact_odds(setup, from, choice, :missed) == misses * 1000
+  prove exact_odds(setup, from, choice, :offensive_rebound) == misses * team.rebound.units
+  prove exact_odds(setup, from, choice, :defensive_rebound) == misses * (1000 - team.rebound.units)
+  prove exact_odds(setup, from, choice, :turnover) == team.turnover.units * 1_000_000 * parts
+
+  spec all = outcomes(setup, from, choice)
+  spec made = all[0].odds
+  spec limit = step * parts
+  prove all[0].event == basket
+  prove 0 <= shoots * makes * 1000 - made * parts < limit
+  prove (made == 0) == (shoots * makes == 0)
+  prove step == 1 or made % 1000 == 0
+  prove all.size is 3 | 4
+  prove all[all.size - 1].event == :turnover
+    and all[all.size - 1].odds == team.turnover.units * 1_000_000
+  if all.size == 3 {
+    prove all[1].event == :missed and all[1].odds == shoots * 1_000_000 - made
+    prove 0 <= all[1].odds * parts - misses * 1000 < limit
+    prove (all[1].odds == 0) == (misses == 0)
+  } else {
+    prove all[1].event == :offensive_rebound and all[2].event == :defensive_rebound
+    prove all[2].odds == shoots * 1_000_000 - made - all[1].odds
+    prove 0 <= all[1].odds * parts - misses * team.rebound.units < limit
+    prove (all[1].odds == 0) == (misses * team.rebound.units == 0)
+    prove step == 1 or all[1].odds % 1000 == 0
+    prove (all[2].odds * parts - misses * (1000 - team.rebound.units)).abs() < limit
+    prove (all[2].odds == 0) == (misses * (1000 - team.rebound.units) == 0)
+  }
+}
+
+proof fn the_rest_are_exact(setup: Setup, from: Position, choice: Choice) {
+  require from.choices(setup.timing).has(choice) and choice is not :shoot_two | :shoot_three
+  claim every outcome in outcomes(setup, from, choice) {
+    outcome.odds == billionths(setup, from, choice, outcome.event)
+  }
 }
 
 spec fn can_follow(choice: Choice, event: Event) -> Bool {
