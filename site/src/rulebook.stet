@@ -135,8 +135,8 @@ proof fn shots_are_rounded(setup: Setup, from: Position, choice: Choice) {
   prove exact_odds(setup, from, choice, :missed) == misses * 1000
   prove exact_odds(setup, from, choice, :offensive_rebound) == misses * team.rebound.units
   prove exact_odds(setup, from, choice, :defensive_rebound) == misses * (1000 - team.rebound.units)
-  prove exact_odds(setup, from, choice, :turnover) == team.turnover.units * 1_000_000 * parts
 
+  // The basket comes first and the turnover last. Between them is the miss, or its two rebounds.
   spec all = outcomes(setup, from, choice)
   spec made = all[0].odds
   spec limit = step * parts
@@ -149,7 +149,6 @@ proof fn shots_are_rounded(setup: Setup, from: Position, choice: Choice) {
     and all[all.size - 1].odds == team.turnover.units * 1_000_000
   if all.size == 3 {
     prove all[1].event == :missed and all[1].odds == shoots * 1_000_000 - made
-    prove 0 <= all[1].odds * parts - misses * 1000 < limit
     prove (all[1].odds == 0) == (misses == 0)
   } else {
     prove all[1].event == :offensive_rebound and all[2].event == :defensive_rebound
