@@ -19,6 +19,9 @@ const rows_in_a_second = Phase.all.size * rows_in_a_stage
 const rows_in_a_layer = (max_seconds + 1) * rows_in_a_second
 const foul_counts = max_fouls + 1
 
+// Chances times their odds in millionths.
+type Weighted = Int where 0 <= it <= sure / millionth * certain
+
 pub data Option { choice: Choice, chance: Chance }
 
 // Positions that differ only in their margin share a row. The rows' chances are kept end to end,
@@ -185,9 +188,9 @@ fn weigh(setup: Setup, scope: Scope, later: Rows, position: Position, choice: Ch
 
   // Odds times a chance can pass 2^53, where a browser's arithmetic is slow. So the odds' whole
   // millionths and the rest of them are weighed apart.
-  var coarse = 0, fine = 0
+  var coarse: Weighted = 0, fine: Weighted = 0
   for done, branch in branches {
-    invariant coarse >= 0 and fine >= 0
+    invariant fine <= done * millionth * certain
     invariant coarse * millionth + fine == weighted_sum(setup, position, branches[..done])
     invariant coarse * millionth + fine <= branches[..done].sum(it => it.odds) * certain
     invariant (coarse + fine == 0)
