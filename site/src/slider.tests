@@ -1,4 +1,6 @@
+import random
 import test_tabs { BrowserTab, css, open_blank_tab, wait }
+import ./input { all_inputs }
 
 with test_tabs
 
@@ -74,4 +76,42 @@ test "a finger moves a slider by dragging it sideways, or by tapping it" {
   expect tab.value("Their threes") == "50"
   expect swipe(tab, "Margin", 0.58, [(-50.0, 0.0)]) == 0.0
   expect tab.texts(css(".reading")) == ["Down 12", "0:04"]
+}
+
+test "no swipe that scrolls changes anything, wherever it starts and however it wanders" {
+  set_time_limit(300s)
+  tab = open_on_phone("/?game=2_4_theirs&numbers={"35.4_".repeat(14)}5_2_1_24_35.4_14")
+  tab.click(css(".level-1 > li > .node .title", text: "We foul"))
+  wait(1s)
+
+  // A slider that's added later has to join this list.
+  sliders =
+    all_inputs.map(input => "{input.label()}, slider") + ["Margin", "Clock", "Shot clock left"]
+  expect tab.count(css("input[type=range]")) == sliders.size
+  others: List<Text> = [
+    "One point less",
+    "Our fouls to give: 1",
+    "Our ball",
+    css("#square-0-10"),
+    css(".stretches button:last-child"),
+    "Reset",
+    "Our twos",
+    css(".level-1 > li:first-child > .node"),
+    css("tbody tr:first-child td:last-child .result"),
+  ]
+
+  // This has the address, what each control holds, and all the text.
+  before = tab.screen()
+  var rng = random.new(1)
+  for target in sliders + others {
+    // A finger wobbles as it lands, and then goes up or down at a slant.
+    wobble = (F64(rng.between(-9, 9)), F64(rng.between(-3, 3)))
+    down = F64(rng.between(40, 90)) * if rng.chance(0.5) { 1.0 } else { -1.0 }
+    end = (F64(rng.between(-14, 14)), down)
+    scrolled = swipe(tab, target, 0.1 + 0.8 * rng.float(), [wobble, end])
+
+    // At the top of the page, a swipe down has nowhere to go.
+    expect scrolled > 0.0 or (down > 0.0 and tab.bounding_box(css("body")).y == 0.0)
+    expect tab.screen() == before
+  }
 }
