@@ -11,7 +11,7 @@ p small { color: var(--muted-foreground); font-weight: 400; }
 h3 { color: var(--muted-foreground); font-size: 0.72rem; letter-spacing: 0.14em; text-transform: uppercase; }
 
 .field { position: relative; display: grid; grid-template-columns: minmax(0, 1fr) 3rem 0.7rem; gap: 0.3rem; align-items: center; }
-.field input { width: 100%; min-width: 0; min-height: 0; height: 1.65rem; }
+.field .slider, .field .entry { width: 100%; min-width: 0; min-height: 0; height: 1.65rem; }
 .field .entry { padding: 0 0.3rem; text-align: right; font-variant-numeric: tabular-nums; }
 .field span { color: var(--muted-foreground); font-size: 0.8rem; }
 

@@ -4,6 +4,7 @@ import ./analysis
 import ./input { Input, Rate, Span, undo_reset }
 import ./number { Number, write_number }
 import ./setup { Setup }
+import ./slider { Slider }
 import ./typing { read_typed }
 
 pub view Rates() {
@@ -75,14 +76,14 @@ view Field(input: Input) {
   }
 
   <div class="field">
-    <input
-      type="range"
+    <Slider
+      class="slider"
       aria-label="{input.label()}, slider"
       min={input.low()}
       max={input.high()}
-      value={@number.to_int(:half_up)}
+      number={@number.to_int(:half_up)}
       aria-valuetext={write_number(@number)}
-      on.input={analysis.enter(input, Number(value))}
+      on.slide={analysis.enter(input, Number(value))}
     />
     <input
       class="entry"

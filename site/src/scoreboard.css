@@ -40,7 +40,7 @@
 .counts span { color: #9aa3b5; font-size: 0.8rem; }
 .counts button { min-width: 0; padding-inline: 0; border-color: #2b3140; background: #07090d; }
 
-input { width: 100%; min-width: 0; accent-color: #ffb52e; }
+.slider { width: 100%; min-width: 0; accent-color: #ffb52e; }
 
 .turns { grid-column: 1 / -1; display: flex; gap: 0.5rem; }
 .turns button { flex: 1 1 auto; padding-inline: 0.5rem; border-color: #2b3140; background: #10131a; }

@@ -4,6 +4,7 @@ import ./analysis
 import ./position { max_fouls, max_seconds }
 import ./setup { ShotClockLeft, Side }
 import ./situation { Lead, Situation, TimeLeft, Turn, max_margin }
+import ./slider { Slider }
 import ./words
 
 pub view Scoreboard() {
@@ -115,15 +116,15 @@ view Dial(
     >
       <Icon name={icons.minus}/>
     </button>
-    <input
-      type="range"
+    <Slider
+      class="slider"
       aria-label={name}
       aria-valuetext={reading}
       min={low}
       max={high}
-      value={number}
+      number={number}
       disabled={is_disabled}
-      on.input={on.set(value)}
+      on.slide={on.set(value)}
     />
     <button
       class="icon"
