@@ -1,4 +1,4 @@
-import test_tabs { css, open_blank_tab, open_tab, wait }
+import test_tabs { BrowserTab, css, open_blank_tab, open_tab, wait }
 import ./input { all_inputs }
 
 with test_tabs
@@ -205,4 +205,29 @@ test "the widest percentages fit in their field on a phone" {
     tab.type("Their threes", text)
     expect not tab.overflows_horizontally("Their threes")
   }
+}
+
+// On the way to another tab or window, a browser sends a blur to the field and leaves the focus in
+// it. `hide` doesn't send that.
+fn look_away(tab: BrowserTab, field: Str) {
+  tab.fire_event(field, "blur")
+  tab.hide()
+  wait(1s)
+  tab.show()
+}
+
+test "a look at another tab doesn't drop a point, and moving to another field still does" {
+  call = css(".verdict .eyebrow, .verdict h2")
+  tab = open_tab("/?game=3_10_theirs")
+  tab.type("Our turnovers", "9.")
+  look_away(tab, "Our turnovers")
+  tab.press("5")
+  expect tab.value("Our turnovers") == "9.5"
+  expect tab.texts(call) == ["The call · we win 91.5%", "Defend"]
+
+  tab.type("Our turnovers", "9.")
+  look_away(tab, "Our turnovers")
+  tab.focus("Our threes")
+  expect tab.value("Our turnovers") == "9"
+  expect tab.texts(call) == ["The call · we win 91.6%", "Defend"]
 }
