@@ -1,3 +1,4 @@
+import random
 import test_tabs { BrowserTab, css, open_blank_tab, open_tab, wait }
 import ./input { all_inputs }
 
@@ -230,4 +231,28 @@ test "a look at another tab doesn't drop a point, and moving to another field st
   tab.focus("Our threes")
   expect tab.value("Our turnovers") == "9"
   expect tab.texts(call) == ["The call · we win 91.6%", "Defend"]
+}
+
+test "any keys give the same text and number, with a look at another tab after each or without" {
+  set_time_limit(300s)
+  keys: List<Text> = ["0", "1", "5", "9", ".", ",", "x", "space", "backspace", "left", "enter"]
+  steady = open_tab("/")
+  glancing = open_tab("/", browser: "other")
+  var rng = random.new(1)
+  for field in ["Our turnovers", "We win overtime", "Shot clock"] {
+    for _ in 0..2 {
+      for tab in [steady, glancing] { tab.type(field, "2") }
+      for key in rng.sample(keys, 4) {
+        for tab in [steady, glancing] { tab.press_in(field, key) }
+        look_away(glancing, field)
+        expect shown_in(glancing, field) == shown_in(steady, field)
+      }
+    }
+  }
+}
+
+// A field's text, any complaint about it, and the number that it counts as.
+fn shown_in(tab: BrowserTab, field: Str) -> (Text, List<Text>, Text?) {
+  number = tab.attribute("{field}, slider", "aria-valuetext")
+  (tab.value(field), tab.texts(css(".field small")), number)
 }
