@@ -1,4 +1,5 @@
 // The form for the teams' percentages and for how long each action takes.
+import browser
 import widgets/toasts
 import ./analysis
 import ./input { Input, Rate, Span, undo_reset }
@@ -75,6 +76,11 @@ view Field(input: Input) {
     analysis.enter(input, entered)
   }
 
+  // A browser also sends a blur on the way to another tab or window, but leaves the focus here.
+  fn leave() {
+    if document.active_element?.get_attribute("aria-label") != input.label() { @draft = none }
+  }
+
   <div class="field">
     <Slider
       class="slider"
@@ -94,7 +100,7 @@ view Field(input: Input) {
       value={@typed?.text else write_number(@number)}
       on.input={type_in(value)}
       on.keydown.enter={if not @is_invalid { @draft = none }}
-      on.blur={@draft = none}
+      on.blur={leave()}
     />
     <span>{input.unit()}</span>
     if @is_invalid { <small role="alert">{complaint(input)}</small> }
