@@ -116,3 +116,40 @@ test "any other decimal in a link is pointed out" {
   expect tab.is_visible("The link's rates couldn't be read, so these are the usual ones.")
   expect tab.value("Their free throws") == "76"
 }
+
+const bad_game = "The link's score and clock couldn't be read, so this is an example."
+const bad_rates = "The link's rates couldn't be read, so these are the usual ones."
+
+test "a link with a bad rate keeps its address and warns again, until that's dismissed" {
+  tab = open_tab(link_with("74.45"))
+  wait(2s)
+  expect tab.address() == link_with("74.45")
+  tab.reload()
+  expect tab.is_visible(bad_rates)
+  tab.click("Dismiss")
+  wait(250ms)
+  expect tab.address() == link_with("76")
+  tab.reload()
+  expect tab.count(css(".toast")) == 0
+}
+
+test "entering a number lets a damaged link's address catch up" {
+  tab = open_tab(link_with("74.45"))
+  tab.type("Their free throws", "74.4")
+  wait(250ms)
+  expect tab.address() == link_with("74.4")
+  expect tab.texts(css(".verdict li.choice-foul b")) == ["54.9%"]
+}
+
+test "a link with a bad game keeps its address and warns again, and a good one fills out" {
+  tab = open_tab("/?game=13_20_ours")
+  wait(2s)
+  expect tab.address() == "/?game=13_20_ours"
+  tab.reload()
+  expect tab.is_visible(bad_game)
+  tab.visit("/?game=2_4_theirs")
+  wait(250ms)
+  expect tab.count(css(".toast")) == 0
+  expect tab.address()
+    == "/?game=2_4_theirs_full_0_0&numbers=50_33_76_28_14_10_4_50_33_76_28_14_10_4_5_2_1_24_50_14"
+}
