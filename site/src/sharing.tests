@@ -1,4 +1,4 @@
-import test_tabs { css, open_tab, wait }
+import test_tabs { BrowserTab, css, open_tab, wait }
 
 with test_tabs
 
@@ -152,4 +152,68 @@ test "a link with a bad game keeps its address and warns again, and a good one f
   expect tab.count(css(".toast")) == 0
   expect tab.address()
     == "/?game=2_4_theirs_full_0_0&numbers=50_33_76_28_14_10_4_50_33_76_28_14_10_4_5_2_1_24_50_14"
+}
+
+// What someone may do after opening a damaged link.
+table Act        | is_change: Bool {
+  wait_long      | false
+  look_away      | false
+  walk_tree      | false
+  widen_grid     | false
+  copy_link      | false
+  type_nonsense  | false
+  pick_same_ball | false
+  dismiss_one    | false
+  change_clock   | true
+  change_rate    | true
+  change_back    | true
+}
+
+fn act(tab: BrowserTab, what: Act) {
+  match what {
+    :wait_long => wait(10m)
+    :look_away => {
+      tab.hide()
+      wait(1s)
+      tab.show()
+    }
+    :walk_tree => tab.click(css(".level-1 > li:first-child > .node"))
+    :widen_grid => tab.click("Whole minute")
+    :copy_link => tab.click("Copy link")
+    :type_nonsense => tab.type("Our twos", "x")
+    :pick_same_ball => tab.click(css(".turns [aria-pressed=true]"))
+    :dismiss_one => tab.click(css(".toast[data-kind=error]:last-child [aria-label=Dismiss]"))
+    :change_clock => tab.click("One second more")
+    :change_rate => tab.type("Our twos, slider", "51")
+    :change_back => {
+      tab.click("One second more")
+      tab.click("One second less")
+    }
+  }
+}
+
+test "a damaged address stays just until something is changed or its last warning is dismissed" {
+  set_time_limit(300s)
+  (damaged, count) = each(
+    ("/?game=13_20_ours&from=coach#notes", 1),
+    ("/?numbers=50%2033&game=2_4_theirs", 1),
+    ("/?game=&numbers=", 2),
+  )
+
+  tab = open_tab(damaged)
+  for what in Act.all {
+    tab.visit("/")
+    tab.visit(damaged)
+    act(tab, what)
+    wait(250ms)
+    left = if what == :dismiss_one { count - 1 } else { count }
+    expect tab.count(css(".toast[data-kind=error]")) == left
+    expect (tab.address() == damaged) == (left > 0 and not what.is_change)
+
+    // Whatever other notices there are, the address ends up with what the page shows.
+    tab.click("Copy link")
+    for _ in 0..left { act(tab, :dismiss_one) }
+    wait(250ms)
+    expect (tab.copied() else "").ends_with(tab.address())
+  }
 }
