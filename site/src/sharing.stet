@@ -10,20 +10,45 @@ import ./link
 live game = link.write_situation(analysis.situation)
 live numbers = link.write_setup(analysis.setup)
 
-task warn_of_damaged_link {
+var warnings = link_warnings()
+
+// A damaged link stays as it came, so that it can be corrected, and a reload warns of it again.
+var keeps_address = not @warnings.is_empty()
+
+fn link_warnings() -> List<Text> {
+  var found = List<Text>()
   if router.query("game") is some(text) and link.read_situation(text) is none {
-    warn("The link's score and clock couldn't be read, so this is an example.")
+    found.push("The link's score and clock couldn't be read, so this is an example.")
   }
 
   if router.query("numbers") is some(text) and link.read_setup(text) is none {
-    warn("The link's rates couldn't be read, so these are the usual ones.")
+    found.push("The link's rates couldn't be read, so these are the usual ones.")
   }
+
+  found
 }
 
-// It stays until it's dismissed, since nothing else shows that the numbers aren't the sender's.
-fn warn(text: Str) { toasts.show(text, kind: :error, duration: 0s) }
+task warn_of_damaged_link {
+  // Each stays until it's dismissed, since nothing else shows that the numbers aren't the sender's.
+  for text in @warnings { toasts.show(text, kind: :error, duration: 0s) }
+
+  // A toast with no button doesn't say when it goes. These are the oldest, so they're listed last.
+  await next_draw()
+  while Window.find(".toast", "").any(((shown, _)) => @warnings.any(text => shown.contains(text))) {
+    await Window.wait_for_match(".toast:last-child")
+  }
+
+  @keeps_address = false
+}
+
+task notice_first_change {
+  opened = (@game, @numbers)
+  await until (@game, @numbers) != opened
+  @keeps_address = false
+}
 
 task update_address {
+  run while not @keeps_address
   restart on @game, @numbers
 
   // Browsers limit how often an address may change, so this waits for a slider to come to rest.
