@@ -95,19 +95,45 @@ test "a trial says that nothing wins, unless its change gives a choice some chan
   expect tab.count(css(".result.lost")) == 37
 }
 
-test "a trial that takes away our last chance is marked only if there's no longer time to foul" {
+test "a trial that takes away our last chance is marked, counted and put first" {
   tab = open_tab("/?game=-1_4_theirs")
   wait(1s)
   expect tab.texts(css(".verdict h2:not(.lost)")) == ["Foul"]
 
-  // With a slower rebound or foul nothing wins, so keeping to the call costs nothing.
+  // With a slower rebound or foul nothing wins, though a foul is as good as anything else.
   expect tab.texts(css(".result.lost")) == ["At 2s Nothing wins 0%", "At 3s Nothing wins 0%"]
-  expect tab.count(css(".changed")) == 0
+  expect tab.texts(css(".changed")) == ["At 2s Nothing wins 0%", "At 3s Nothing wins 0%"]
+  expect tab.texts(css("tbody td:first-child"))[..2] == ["Rebounding now 1s", "Fouling now 2s"]
+  expect tab.is_visible(
+    "For 2 of the 20 numbers, a change below flips the call. Pick one to apply it."
+  )
 
   tab.type("Clock", "3")
   tab.type("Rebounding", "0")
   wait(1s)
-  expect tab.texts(css(".changed")) == ["At 3s Nothing wins 0%"]
+  expect tab.texts(css(".changed")) == ["At 3s Nothing wins 0%", "At 1s Nothing wins 0%"]
+}
+
+test "a trial that gives a lost game a chance is marked, and with none the call holds" {
+  tab = open_tab("/?game=-4_3_line")
+  wait(1s)
+  expect tab.texts(css(".verdict h2")) == ["Nothing wins"]
+  expect tab.texts(css("tr:has(.changed) td:first-child, .changed")) == [
+    "Fouling now 2s",
+    "At 1s Try to make it 0.1%",
+    "Rebounding now 1s",
+    "At 0s Try to make it 0.1%",
+  ]
+  expect tab.is_visible(
+    "For 2 of the 20 numbers, a change below flips the call. Pick one to apply it."
+  )
+
+  tab.visit("/?game=-12_3_theirs")
+  wait(1s)
+  tab.click("Show all 20")
+  expect tab.texts(css(".result b")) == List.filled(39, "Nothing wins")
+  expect tab.count(css(".changed")) == 0
+  expect tab.is_visible("The call holds through each of these changes. Pick one to apply it.")
 }
 
 test "a full shot clock follows a trial of its length, and any other reading stays as it is" {
