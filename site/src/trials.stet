@@ -22,6 +22,13 @@ pub fn try_all(setup: Setup, situation: Situation) -> List<Pair> {
   spec announced = advise(solve(setup, situation.scope()), situation)
   claim every pair in result { is_right_pair(setup, situation, announced, pair) }
 
+  // The harm would be to say that the call holds, above a change that takes away every chance or
+  // gives a lost game one.
+  claim every pair in result {
+    is_marked_if_decisive(setup, situation, pair.input, pair.lower)
+      and is_marked_if_decisive(setup, situation, pair.input, pair.higher)
+  }
+
   // The page shows only the top of the list, so the order is what keeps a flip from being hidden.
   claim every later in 0..result.size {
     every earlier in 0..later { may_come_before(result[earlier], result[later]) }
@@ -91,6 +98,21 @@ spec fn may_come_before(first: Pair, second: Pair) -> Bool {
 spec fn is_marked(pair: Pair) -> Bool {
   (pair.lower is some(lower) and lower.changes_call)
     or (pair.higher is some(higher) and higher.changes_call)
+}
+
+spec fn is_marked_if_decisive(
+  setup: Setup,
+  situation: Situation,
+  input: Input,
+  trial: Trial?,
+) -> Bool {
+  tried = trial else return true
+  changed = input.set_in(setup, tried.value) else return false
+  tried.changes_call or is_lost(changed, situation) == is_lost(setup, situation)
+}
+
+spec fn is_lost(setup: Setup, situation: Situation) -> Bool {
+  true_chance(setup, situation.position(setup.timing)) == 0
 }
 
 // A percentage is tried ten points either way, the shot clock and its reset six seconds, and any
