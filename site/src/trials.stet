@@ -73,6 +73,9 @@ fn try_one(
   require change == nudge(input) or change == -nudge(input)
   spec target = (input.value_in(setup) + change).clamp(Number(input.low()), Number(input.high()))
   claim is_right_trial(setup, situation, usual, input, target, result)
+  claim if (usual.best.chance == 0) == is_lost(setup, situation) {
+    is_marked_if_decisive(setup, situation, input, result)
+  }
 
   value = (input.value_in(setup) + change).clamp(Number(input.low()), Number(input.high()))
   if value == input.value_in(setup) { return none }
@@ -82,6 +85,7 @@ fn try_one(
 
 // A toss-up is no reason to change the call, so long as the usual choice is part of it.
 fn is_different(advice: Advice, usual: Advice) -> Bool {
+  if (advice.headline() == :nothing_wins) != (usual.headline() == :nothing_wins) { return true }
   if advice.expects_foul() or usual.expects_foul() {
     return advice.expects_foul() != usual.expects_foul()
   }
@@ -154,9 +158,11 @@ spec fn is_right_trial(
     and tried.changes_call == should_mark(changed, situation, usual, tried.advice)
 }
 
-// A trial is marked if "Expect a foul" comes or goes, if a coach would lose 0.05 percentage points
-// or more by keeping to the usual choice, or if there's only one choice left and it's another.
+// A trial is marked if "Nothing wins" or "Expect a foul" comes or goes, if a coach would lose 0.05
+// percentage points or more by keeping to the usual choice, or if there's only one choice left and
+// it's another.
 spec fn should_mark(changed: Setup, situation: Situation, usual: Advice, advice: Advice) -> Bool {
+  if is_lost(changed, situation) != (usual.best.chance == 0) { return true }
   if usual.expects_foul() or advice.expects_foul() {
     return usual.expects_foul() != advice.expects_foul()
   }
