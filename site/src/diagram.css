@@ -23,7 +23,7 @@ nav button:disabled { color: var(--foreground); opacity: 1; }
 /* A list hangs from a trunk on its left, and each item has a twig that's as thick as it's likely. */
 ul { --reach: 3.4rem; margin: 0; padding: 0; list-style: none; }
 li { position: relative; display: flex; align-items: flex-start; padding: 0.2rem 0 0.2rem var(--reach); }
-li::before, li::after { content: ""; position: absolute; left: 0; background: var(--twig); }
+li::before, li::after { content: ""; position: absolute; left: 0; background: var(--twig); print-color-adjust: exact; forced-color-adjust: none; }
 li::before { top: 0; bottom: 0; width: 2px; }
 li:last-child::before { bottom: auto; height: 1.7rem; }
 li::after { top: 1.7rem; width: var(--reach); height: calc(1.5px + 5px * var(--weight)); translate: 0 -50%; }

@@ -26,11 +26,11 @@ hgroup p.common { color: var(--foreground); font-weight: 600; }
 .depth-2 { --depth: 62%; }
 .depth-3 { --depth: 84%; color: #000; }
 .square.choice-any { --depth: 14%; color: var(--muted-foreground); }
-.fouled { background-image: linear-gradient(225deg, var(--foul) 19%, transparent 21%); }
+.fouled { --corner: var(--foul); background-image: linear-gradient(225deg, var(--corner) 19%, transparent 21%); }
 
-.flips-above::before, .flips-before::after { content: ""; position: absolute; z-index: 1; background: var(--foreground); }
-.flips-above::before { inset: -1.5px -0.5px auto -1.5px; height: 2px; }
-.flips-before::after { inset: -1.5px auto -0.5px -1.5px; width: 2px; }
+.flips-above::after, .flips-before::after { content: ""; position: absolute; inset: -1.5px -0.5px -0.5px -1.5px; z-index: 1; border: 0 solid var(--foreground); pointer-events: none; }
+.flips-above::after { border-top-width: 2px; }
+.flips-before::after { border-left-width: 2px; }
 
 .square:hover { z-index: 2; outline: 2px solid var(--foreground); }
 
@@ -48,7 +48,7 @@ section:has(.zoom-wide) .numbers { display: none; }
 .legend { display: flex; flex-wrap: wrap; gap: 0.25rem 1rem; margin: 0.6rem 0 0; padding: 0; font-size: 0.8rem; list-style: none; }
 .legend li { display: flex; gap: 0.35rem; align-items: center; }
 .legend i { width: 0.8rem; height: 0.8rem; border-radius: 0.2rem; background-color: var(--choice); }
-.legend .fouled { outline: 1px solid var(--border); background: linear-gradient(225deg, var(--foul) 40%, transparent 0); }
+.legend .fouled { outline: 1px solid var(--border); background: linear-gradient(225deg, var(--corner) 40%, transparent 0); }
 .numbers { margin-left: auto; color: var(--muted-foreground); }
 
 /* A small screen has no room for numbers in the squares, so it spells out the selected one. */
@@ -64,4 +64,39 @@ section:has(.zoom-wide) .numbers { display: none; }
   .readout { display: block; }
   .legend .numbers { display: none; }
   .line { grid-template-columns: 3.1rem; }
+}
+
+/* Browsers drop backgrounds on paper and in high contrast, unless they're asked not to. The printer
+   may have only black, or the reader may not tell colors apart, so each choice also gets a letter. */
+@media print, (forced-colors: active) {
+  section { break-inside: avoid; }
+  .squares, .legend { color: var(--foreground); }
+  .square, .legend i { display: grid; place-content: center; line-height: 1; print-color-adjust: exact; forced-color-adjust: none; }
+  .square::before, .legend i::before { content: var(--letter, none); font-size: 0.65rem; font-style: normal; font-weight: 700; }
+  .legend i { width: 1rem; height: 1rem; }
+  .legend i::before { color: #000; }
+  .fouled { --corner: currentColor; }
+  .zoom-wide .square { align-content: end; height: 1.15rem; padding-bottom: 2px; }
+
+  .choice-any { --letter: "="; }
+  .choice-defend { --letter: "D"; }
+  .choice-foul { --letter: "F"; }
+  .choice-run_clock { --letter: "R"; }
+  .choice-shoot_two { --letter: "2"; }
+  .choice-shoot_three { --letter: "3"; }
+  .choice-try_to_make { --letter: "T"; }
+  .choice-miss_on_purpose { --letter: "M"; }
+
+  /* The chosen square's ring mustn't hide a line or a letter, or pass for a line. */
+  .square[aria-selected="true"] { border-radius: 0; outline-style: dotted; outline-offset: -1px; box-shadow: 0 0 0 1px #ffb52e, inset 0 0 0 1px #ffb52e; }
+  .square::after { z-index: 4; }
+}
+
+@media (forced-colors: active) {
+  .stretches button[aria-current="true"] { background: Highlight; color: HighlightText; }
+}
+
+/* A whole minute on a small screen has no room for letters. */
+@media screen and (max-width: 40rem) {
+  .zoom-wide .square::before { content: none; }
 }
