@@ -73,6 +73,8 @@ fn try_one(
   require change == nudge(input) or change == -nudge(input)
   spec target = (input.value_in(setup) + change).clamp(Number(input.low()), Number(input.high()))
   claim is_right_trial(setup, situation, usual, input, target, result)
+
+  // The rule above is opaque to callers, and `try_all` needs this much of it.
   claim if (usual.best.chance == 0) == is_lost(setup, situation) {
     is_marked_if_decisive(setup, situation, input, result)
   }
