@@ -105,6 +105,7 @@ fn answer_with(setup: Setup, game: Str) -> Text {
 fn thousandths(chance: Chance) -> Text { (F64(chance) / 1e7).to_fixed(3) }
 
 test answer {
+  "3_6_theirs_full_0_0"   => "Foul 95.420: 86.487 95.420"
   "-2_22_theirs_full_0_0" => "Foul 8.592: 0.000 8.592"
   "-2_22_theirs_8_0_0"    => "Defend 12.036: 12.036 8.592"
   "1_20_ours_20_0_0"      => "Expect a foul 82.808: 100.000 74.110 72.125"
@@ -143,4 +144,14 @@ test "the tenths of our threes, our free throws and overtime reach the chances" 
   expect answer_with(line, "-1_3_line").starts_with("Try to make it 29.194:")
   expect answer_with(Setup { ..line, overtime: 52.5 }, "-1_3_line")
     .starts_with("Try to make it 30.627:")
+}
+
+test "the same game from both benches adds up to 100%" {
+  expect answer("2_15_theirs_10_1_2").starts_with("Defend 72.469:")
+  expect answer("-2_15_ours_10_2_1").starts_with("Run down the clock 27.531:")
+}
+
+test "better threes for them all but close the gap between defending and fouling" {
+  expect answer_with(Setup { them: Team { three: 40 } }, "3_20_theirs")
+    == "Defend 85.523: 85.523 85.431"
 }

@@ -12,6 +12,13 @@ test "the page opens on the famous question" {
   expect tab.is_visible("It beats “Foul” by 1.2 percentage points.")
 }
 
+test "up three with six seconds left, the call is to foul, as in README.md" {
+  tab = open_tab("/?game=3_6_theirs")
+  expect tab.texts(css(".verdict .eyebrow, .verdict h2")) == ["The call · we win 95.4%", "Foul"]
+  expect tab.texts(css(".verdict li b")) == ["86.5%", "95.4%"]
+  expect tab.is_visible("It beats “Defend” by 8.9 percentage points.")
+}
+
 test "with one shot left, the chances are those worked out by hand" {
   tab = open_tab("/")
   tab.click("Our ball")

@@ -139,6 +139,17 @@ test "the row that's put into words is the selected one, when we're behind too" 
     == ["Defend 1–2 s", "Toss-up 3 s", "Foul 4–29 s", "Defend 30 s"]
 }
 
+test "a square names its best choice or a toss-up, even where the call is that nothing wins" {
+  (seconds, description) = each(
+    (2, "Down 1, 0:02: Defend. We win 0%."),
+    (3, "Down 1, 0:03: Toss-up. We win 0%."),
+  )
+
+  tab = open_tab("/?game=-1_{seconds}_theirs")
+  expect tab.texts(css(".verdict h2")) == ["Nothing wins"]
+  expect tab.attribute(css(".square[aria-selected=true]"), "aria-label") == description
+}
+
 test "the square that the arrow keys reach is kept in view, even as the grid widens" {
   set_time_limit(120s)
   tab = open_tab("/?game=-3_20_theirs")

@@ -80,6 +80,16 @@ test "a reset can be undone" {
   expect tab.value("Our twos") == "61"
 }
 
+test "a reset can be undone for ten seconds" {
+  tab = open_tab("/")
+  tab.type("Their threes", "35.4")
+  tab.click("Reset")
+  wait(8s)
+  expect tab.is_visible("Undo")
+  wait(3s)
+  expect not tab.is_visible("Undo") and tab.value("Their threes") == "33"
+}
+
 test "undoing a reset keeps a number that was entered since" {
   tab = open_tab("/")
   tab.type("Their threes", "40")

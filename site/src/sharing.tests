@@ -54,6 +54,15 @@ test "a link that's edited by hand is taken, with no warning" {
   expect tab.value("We win overtime") == "5" and tab.count(css(".toast")) == 0
 }
 
+test "a link with no game has the starting one, and no warning" {
+  given = "numbers=50_33_76_28_14_10_4_50_40_76_28_14_10_4_5_2_1_24_50_14"
+  tab = open_tab("/?{given}")
+  expect tab.texts(css(".reading, .turns [aria-pressed=true]")) == ["Up 3", "0:20", "Their ball"]
+  expect tab.texts(css(".verdict h2, .verdict li b, .toast")) == ["Defend", "85.5%", "85.4%"]
+  wait(250ms)
+  expect tab.address() == "/?game=3_20_theirs_full_0_0&{given}"
+}
+
 test "a link with nineteen numbers has a reset as long as its shot clock, and no warning" {
   older = "/?game=0_30_ours&numbers=50_33_76_28_14_10_4_50_33_76_28_14_10_4_5_2_1_24_50"
   tab = open_tab(older)
@@ -152,6 +161,19 @@ test "a link with a bad game keeps its address and warns again, and a good one f
   expect tab.count(css(".toast")) == 0
   expect tab.address()
     == "/?game=2_4_theirs_full_0_0&numbers=50_33_76_28_14_10_4_50_33_76_28_14_10_4_5_2_1_24_50_14"
+}
+
+test "a damaged address waits for the game's warning, if the one about the rates goes first" {
+  damaged = "/?game=13_20_ours&numbers=50_33"
+  tab = open_tab(damaged)
+  tab.click(css(".toast:first-child [aria-label=Dismiss]"))
+  wait(1s)
+  expect tab.is_visible(bad_game) and not tab.is_visible(bad_rates)
+  expect tab.address() == damaged
+  tab.click("Dismiss")
+  wait(250ms)
+  expect tab.address()
+    == "/?game=3_20_theirs_full_0_0&numbers=50_33_76_28_14_10_4_50_33_76_28_14_10_4_5_2_1_24_50_14"
 }
 
 // What someone may do after opening a damaged link.

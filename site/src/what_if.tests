@@ -136,6 +136,28 @@ test "a trial that gives a lost game a chance is marked, and with none the call 
   expect tab.is_visible("The call holds through each of these changes. Pick one to apply it.")
 }
 
+test "a trial that reads 0% only because they would foul first isn't marked" {
+  tab = open_tab("/?game=-3_3_ours")
+  wait(1s)
+  expect tab.texts(css(".verdict .eyebrow, .verdict h2"))
+    == ["The call · we win 0.8%", "Expect a foul"]
+  tab.click("Show all 20")
+  expect tab.texts(css("tr:has(.changed) td:first-child, .changed"))
+    == ["Fouling now 2s", "At 3s Quick three 8.9%"]
+  cells = tab.texts(css("tbody td")).join(" | ")
+  expect cells.contains("Their late fouls now 4% | At 0% Expect a foul 0% |")
+  tab.click("Show fewer")
+  expect tab.count(css("tbody tr")) == 5
+}
+
+test "a trial that leaves no time for the foul that was called is marked" {
+  tab = open_tab("/?game=3_3_theirs")
+  wait(1s)
+  expect tab.texts(css(".verdict .eyebrow, .verdict h2")) == ["The call · we win 99.2%", "Foul"]
+  expect tab.texts(css("tr:has(.changed) td:first-child, .changed"))
+    == ["Fouling now 2s", "At 3s Defend 91.1%"]
+}
+
 test "a full shot clock follows a trial of its length, and any other reading stays as it is" {
   set_time_limit(120s)
   tab = open_tab("/?game=-2_29_theirs")
