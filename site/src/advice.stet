@@ -17,7 +17,8 @@ pub data Advice {
   fouled_first: Chance?,
 } where (runner_up else best).chance <= best.chance
 
-// What a coach acts on, in the call and in the table's cells.
+// The three kinds of call, which is what a coach acts on. `words.call` names one, and `colors.call`
+// colors it.
 pub type Headline = choose(Choice) | expect_foul | nothing_wins
 
 pub fn advise(solution: Solution, situation: Situation) -> Advice {

@@ -133,14 +133,14 @@ test "a leader with the ball is told to run down the clock, even if a shot is as
 
 test "a leader expects a foul, and wins for certain if none comes" {
   tab = open_tab("/?game=1_6_ours")
-  expect tab.texts(css(".verdict h2")) == ["Expect a foul"]
+  expect tab.texts(css(".verdict h2.fouled")) == ["Expect a foul"]
   expect tab.is_visible("The call · we win 90.8%")
   expect tab.texts(css(".verdict li b")) == ["100%", "97.8%", "99.1%"]
 }
 
 test "a team that's behind has to foul a leader who can hold the ball" {
   tab = open_tab("/?game=-3_8_theirs")
-  expect tab.texts(css(".verdict h2")) == ["Foul"]
+  expect tab.texts(css(".verdict h2.choice-foul")) == ["Foul"]
   expect tab.texts(css(".verdict li b")) == ["0%", "0.1%"]
 }
 

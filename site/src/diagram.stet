@@ -1,6 +1,7 @@
 // Draws the tree, and lets a person walk down it.
 import icons { Icon }
 import ./analysis
+import ./colors
 import ./model { certain }
 import ./narration
 import ./play { sure }
@@ -115,5 +116,5 @@ view Node(branch: Branch, note: Str, on.pick) {
 }
 
 fn color(step: Step) -> HtmlName {
-  if step is :chose(choice) { "choice-{choice.name}" } else { "luck" }
+  if step is :chose(choice) { colors.choice(choice) } else { "luck" }
 }

@@ -20,13 +20,14 @@ pub proof fn wide_shows_everything(situation: Situation) { claim Zoom.wide.shows
 
 pub data Cell { situation: Situation, advice: Advice }
 
-// The choice that a cell is colored by, which is none for a toss-up.
-pub fn Cell.call(self) -> Choice? {
+// The best choice, or none for a toss-up. The grid goes by this on purpose, and not by the call: it
+// maps where our own choice flips, even where the call is "Expect a foul" or "Nothing wins".
+pub fn Cell.clear_choice(self) -> Choice? {
   if @advice.is_toss_up() { none } else { @advice.best.choice }
 }
 
 pub fn Cell.flips_from(self, neighbor: Cell) -> Bool {
-  @call() is some(mine) and neighbor.call() is some(other) and mine != other
+  @clear_choice() is some(mine) and neighbor.clear_choice() is some(other) and mine != other
 }
 
 // Every square has the shot clock and the fouls to give that were solved for.
@@ -71,8 +72,8 @@ pub fn rows(solution: Solution, turn: Turn, zoom: Zoom) -> List<List<Cell>> {
   List.filled_by(2 * zoom.margin + 1, i => row(solution, turn, zoom.margin - i, zoom.seconds))
 }
 
-// A run of seconds that all have the same call.
-pub data Stretch { call: Choice?, first: TimeLeft, last: TimeLeft }
+// A run of seconds that all have the same clear choice, or are all toss-ups.
+pub data Stretch { choice: Choice?, first: TimeLeft, last: TimeLeft }
 
 pub fn stretches(cells: [Cell]) -> List<Stretch> {
   spec is_row = every i, cell in cells { cell.situation.seconds == i + 1 }
@@ -82,22 +83,25 @@ pub fn stretches(cells: [Cell]) -> List<Stretch> {
   var found = List<Stretch>()
   for cell in cells {
     seconds = cell.situation.seconds
-    if found.last() is some(stretch) and stretch.call == cell.call() {
+    if found.last() is some(stretch) and stretch.choice == cell.clear_choice() {
       found[found.size - 1].last = seconds
     } else {
-      found.push(Stretch { call: cell.call(), first: seconds, last: seconds })
+      found.push(Stretch { choice: cell.clear_choice(), first: seconds, last: seconds })
     }
   }
 
   found
 }
 
-// The stretches run end to end along the row, each has its cells' call, and no two could be joined.
+// The stretches run end to end along the row, each has its cells' choice, and no two could be
+// joined.
 spec fn sums_up(cells: [Cell], found: [Stretch]) -> Bool {
   (found.last()?.last else 0) == cells.size and every i, stretch in found {
     stretch.first == (if i == 0 { 1 } else { found[i - 1].last + 1 })
       and stretch.first <= stretch.last <= cells.size
-      and (i == 0 or found[i - 1].call != stretch.call)
-      and every second in stretch.first..=stretch.last { cells[second - 1].call() == stretch.call }
+      and (i == 0 or found[i - 1].choice != stretch.choice)
+      and every second in stretch.first..=stretch.last {
+        cells[second - 1].clear_choice() == stretch.choice
+      }
   }
 }

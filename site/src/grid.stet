@@ -1,7 +1,8 @@
 // The grid of margin against time, colored by the best choice.
 import ./analysis
+import ./colors
 import ./flips { Cell, Stretch, Zoom }
-import ./position { Choice, Fouls, Phase }
+import ./position { Choice, Fouls }
 import ./setup { Timing }
 import ./situation { Lead, Situation, TimeLeft }
 import ./words
@@ -85,7 +86,7 @@ view Square(cell: Cell, flips_above: Bool, flips_before: Bool) {
 
   <div
     id={square_id(cell.situation)}
-    class="square {color(cell.call())} depth-{depth(cell)}"
+    class="square {colors.choice_or_toss_up(cell.clear_choice())} depth-{depth(cell)}"
     class.fouled={cell.advice.expects_foul()}
     class.flips-above={flips_above}
     class.flips-before={flips_before}
@@ -101,18 +102,25 @@ view Square(cell: Cell, flips_above: Bool, flips_before: Bool) {
 
 view Legend() {
   live choices =
-    Choice.all.filter(choice => @rows.any(row => row.any(cell => cell.call() == choice)))
+    Choice.all.filter(choice => @rows.any(row => row.any(cell => cell.clear_choice() == choice)))
 
   <ul class="legend">
     for choice in @choices {
-      <li><i class={color(choice)}></i>{words.choice(choice, @turn.phase)}</li>
+      <LegendEntry choice={choice}/>
     }
-    <li><i class="choice-any"></i>"Toss-up"</li>
+    <LegendEntry choice={none}/>
     if @turn == :ours {
       <li><i class="fouled"></i>"They should foul first"</li>
     }
     <li class="numbers">"Numbers: our % chance to win"</li>
   </ul>
+}
+
+view LegendEntry(choice: Choice?) {
+  <li>
+    <i class={colors.choice_or_toss_up(choice)}></i>
+    {words.choice_or_toss_up(choice, @turn.phase)}
+  </li>
 }
 
 // The selected row, in words.
@@ -123,11 +131,11 @@ view Stretches() {
     <h3>{words.score(@margin)}</h3>
     for stretch in flips.stretches(@rows[@zoom.margin - @margin]) key stretch.first {
       <button
-        class="small {color(stretch.call)}"
+        class="small {colors.choice_or_toss_up(stretch.choice)}"
         aria-current={stretch.first <= analysis.situation.seconds <= stretch.last}
         on.click={go_to(Situation { ..analysis.situation, seconds: stretch.last })}
       >
-        <b>{call_name(stretch.call, @turn.phase)}</b> " {seconds_in(stretch)}"
+        <b>{words.choice_or_toss_up(stretch.choice, @turn.phase)}</b> " {seconds_in(stretch)}"
       </button>
     }
   </div>
@@ -162,16 +170,17 @@ fn in_common(situation: Situation, timing: Timing) -> Text? {
 
 fn square_id(situation: Situation) -> HtmlName { "square-{situation.margin}-{situation.seconds}" }
 
+// A square is described by its color, unless it has the corner that stands for "Expect a foul". So
+// unlike the call, it can be a toss-up, and never says that nothing wins.
 fn describe(cell: Cell) -> Text {
-  situation = cell.situation
-  call = call_name(cell.call(), situation.turn.phase)
-  plan = if cell.advice.expects_foul() { "Expect a foul" } else { call }
+  (situation, phase) = (cell.situation, cell.situation.turn.phase)
+  plan = match cell.advice.headline() {
+    :expect_foul => words.call(cell.advice, phase)
+    :choose(_) | :nothing_wins => words.choice_or_toss_up(cell.clear_choice(), phase)
+  }
+
   moment = "{words.score(situation.margin)}, {words.clock(situation.seconds)}"
   "{moment}: {plan}. We win {words.percent(cell.advice.chance())}."
-}
-
-fn call_name(call: Choice?, phase: Phase) -> Str {
-  if call is some(choice) { words.choice(choice, phase) } else { "Toss-up" }
 }
 
 fn seconds_in(stretch: Stretch) -> Text {
@@ -180,10 +189,6 @@ fn seconds_in(stretch: Stretch) -> Text {
   } else {
     "{stretch.first}–{stretch.last} s"
   }
-}
-
-fn color(call: Choice?) -> HtmlName {
-  if call is some(choice) { "choice-{choice.name}" } else { "choice-any" }
 }
 
 // A square's color deepens at edges of half a percentage point, two points and five.

@@ -140,10 +140,8 @@ test "the row that's put into words is the selected one, when we're behind too" 
 }
 
 test "a square names its best choice or a toss-up, even where the call is that nothing wins" {
-  (seconds, description) = each(
-    (2, "Down 1, 0:02: Defend. We win 0%."),
-    (3, "Down 1, 0:03: Toss-up. We win 0%."),
-  )
+  (seconds, description) =
+    each((2, "Down 1, 0:02: Defend. We win 0%."), (3, "Down 1, 0:03: Toss-up. We win 0%."))
 
   tab = open_tab("/?game=-1_{seconds}_theirs")
   expect tab.texts(css(".verdict h2")) == ["Nothing wins"]

@@ -1,6 +1,7 @@
 // The recommendation, and each choice's chance of winning.
 import ./advice { Advice }
 import ./analysis
+import ./colors
 import ./model { Chance }
 import ./position { Phase }
 import ./words
@@ -9,17 +10,15 @@ pub view Verdict() {
   live advice = analysis.advice
   live phase = analysis.situation.turn.phase
 
-  <section class="verdict choice-{@advice.best.choice.name}" aria-label="The call">
+  <section class="verdict" aria-label="The call">
     <div role="status">
       <p class="eyebrow">"The call · we win {words.percent(@advice.chance())}"</p>
-      <h2 class.fouled={@advice.expects_foul()} class.lost={@advice.headline() == :nothing_wins}>
-        {words.call(@advice, @phase)}
-      </h2>
+      <h2 class={colors.call(@advice)}>{words.call(@advice, @phase)}</h2>
       <p class="reason">"{reason(@advice, @phase)}{foul_note(@advice)}"</p>
     </div>
     <ul>
       for option in @advice.options key option.choice {
-        <li class="choice-{option.choice.name}" class.best={option == @advice.best}>
+        <li class={colors.choice(option.choice)} class.best={option == @advice.best}>
           <span>{words.choice(option.choice, @phase)}</span>
           <Bar chance={option.chance}/>
           <b>{words.percent(option.chance)}</b>
@@ -34,14 +33,14 @@ view Bar(chance: Chance) {
 }
 
 fn reason(advice: Advice, phase: Phase) -> Text {
-  if advice.expects_foul() {
-    return "Their best move is to foul at once. If they let us play instead:"
+  match advice.headline() {
+    :choose(_) => comparison(advice, phase)
+    :expect_foul => "Their best move is to foul at once. If they let us play instead:"
+    :nothing_wins => "Nothing wins from here, so the choice makes no difference."
   }
+}
 
-  if advice.headline() == :nothing_wins {
-    return "Nothing wins from here, so the choice makes no difference."
-  }
-
+fn comparison(advice: Advice, phase: Phase) -> Text {
   other = advice.runner_up else return "There's no time left to foul."
   name = words.choice(other.choice, phase)
   if advice.is_toss_up() { return "It's a toss-up: “{name}” is as good, or nearly." }

@@ -3,6 +3,7 @@ import fields
 import worker
 import extra/data_table
 import ./analysis
+import ./colors
 import ./input { Input, all_inputs }
 import ./number { write_number }
 import ./setup { Setup }
@@ -102,9 +103,7 @@ view Trials(report: Report) {
 view Result(input: Input, trial: Trial?, situation: Situation) {
   if trial is some(tried) {
     <button
-      class="plain result choice-{tried.advice.best.choice.name}"
-      class.fouled={tried.advice.expects_foul()}
-      class.lost={tried.advice.headline() == :nothing_wins}
+      class="plain result {colors.call(tried.advice)}"
       class.changed={tried.changes_call}
       disabled={not @is_current}
       on.click={analysis.enter(input, tried.value)}

@@ -50,6 +50,10 @@ pub fn call(advice: Advice, phase: Phase) -> Str {
   }
 }
 
+pub fn choice_or_toss_up(clear: Choice?, phase: Phase) -> Str {
+  if clear is some(chosen) { choice(chosen, phase) } else { "Toss-up" }
+}
+
 pub table choice(chosen: Choice, phase: Phase) -> Str {
   :defend          | _        => "Defend"
   :foul            | _        => "Foul"
