@@ -4,7 +4,7 @@ import ./analysis
 import ./colors
 import ./model { certain }
 import ./narration
-import ./play { sure }
+import ./odds { sure }
 import ./tree { Branch, Fork, Step }
 import ./words
 

@@ -1,6 +1,7 @@
 // What "the chance of winning" means. These definitions are never run. They're what the solver
 // is proved to agree with.
-import ./play { Outcome, outcomes, sure }
+import ./odds { sure }
+import ./play { Outcome, outcomes }
 import ./position { Choice, Position }
 import ./setup { Setup }
 

@@ -1,14 +1,7 @@
 // What can come of each choice, and how likely it is.
-import ./number { is_whole }
+import ./odds { Odds, made_and_kept, odds_of, odds_of_both, sure }
 import ./position { Choice, Fouls, Phase, Position, Seconds, shot_clock_if_on }
-import ./setup { Percent, PlaySeconds, Setup, Side }
-
-// Odds are counted in billionths, so that the product of three percentages is exact, tenths and
-// all.
-pub const sure = 1_000_000_000
-pub const millionth = sure / 1_000_000
-
-pub type Odds = Int where 0 <= it <= sure
+import ./setup { Percent, Setup, Side }
 
 pub table Event     | points: Int {
   no_foul           | 0
@@ -113,58 +106,9 @@ fn shoot(setup: Setup, from: Position, basket: Event, rate: Percent) -> List<Out
     + [outcome(setup, from, :turnover, odds_of(team.turnover), taken, :defense)]
 }
 
-// The odds of a basket, and of a miss that the offense rebounds. A shot that gets only part of the
-// time that it needs keeps that part of its rate. One is rounded down and the other up, so that
-// what's left for the defense is no further off than they are.
-fn made_and_kept(
-  gets_shot: Percent,
-  rate: Percent,
-  rebound: Percent,
-  taken: Int,
-  needed: PlaySeconds,
-) -> (Odds, Odds) {
-  require 1 <= taken <= needed
-  spec are_whole = is_whole(gets_shot) and is_whole(rate) and is_whole(rebound)
-  spec limit = if are_whole { millionth * needed } else { needed }
-  spec baskets = gets_shot.units * (rate.units * taken) * 1000
-  spec misses = gets_shot.units * (1000 * needed - rate.units * taken)
-  spec rebounds = misses * rebound.units
-  spec lost = misses * (1000 - rebound.units)
-  spec rest = odds_of(gets_shot) - result.0 - result.1
-  claim 0 <= baskets - result.0 * needed < limit and (result.0 == 0) == (baskets == 0)
-  claim 0 <= result.1 * needed - rebounds < limit and (result.1 == 0) == (rebounds == 0)
-  claim rest >= 0 and (rest == 0) == (lost == 0)
-  claim not are_whole or (result.0 % millionth == 0 and result.1 % millionth == 0)
-  claim never panics
-
-  makes = rate.units * taken
-  made = gets_shot.units * makes * 1000 / needed
-  kept = (gets_shot.units * (1000 * needed - makes) * rebound.units).ceil_div(needed)
-
-  // Rounding can't use up the defense's share. In a hurry it's too large, and otherwise it's exact.
-  prove (odds_of(gets_shot) - made - kept) * needed > lost - needed
-  prove if taken < needed {
-    1000 * needed - makes >= 1000
-  } else {
-    misses == gets_shot.units * (1000 - rate.units) * needed
-  }
-
-  spec least = if are_whole { 10 } else { 1 }
-  prove misses == 0 or misses >= least * least * needed
-  prove lost == 0 or lost >= misses * least
-  prove lost == 0 or lost >= limit
-
-  // Whole rates are rounded to a millionth, so that links that have been sent keep their answers.
-  if is_whole(gets_shot) and is_whole(rate) and is_whole(rebound) {
-    return (made / millionth * millionth, kept.ceil_div(millionth) * millionth)
-  }
-
-  (made, kept)
-}
-
 fn free_throw(setup: Setup, from: Position, rate: Percent) -> List<Outcome> {
   if from.phase == :one_free_throw {
-    kept = (100 - rate).units * 1000 * setup.team(from.ball).free_throw_rebound.units
+    kept = odds_of_both(100 - rate, setup.team(from.ball).free_throw_rebound)
     made = outcome(setup, from, :made_free_throw, odds_of(rate), 0, :defense)
     return [made] + miss(setup, from, odds_of(100 - rate), kept, setup.timing.rebound)
   }
@@ -175,8 +119,6 @@ fn free_throw(setup: Setup, from: Position, rate: Percent) -> List<Outcome> {
     outcome(setup, from, :missed, odds_of(100 - rate), 0, phase),
   ]
 }
-
-fn odds_of(rate: Percent) -> Odds { rate.units * (sure / 1000) }
 
 // Shares out a miss by who gets the rebound. Of its odds, the offense gets those that are `kept`.
 fn miss(setup: Setup, from: Position, odds: Odds, kept: Odds, taken: Int) -> List<Outcome> {

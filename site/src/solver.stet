@@ -2,7 +2,8 @@
 import ./model {
   Chance, best_of, certain, holding_wins, true_chance, true_chance_after, weighted_sum,
 }
-import ./play { millionth, outcomes, sure }
+import ./odds { millionth, sure }
+import ./play { outcomes }
 import ./position { Choice, Fouls, Margin, Phase, Position, max_fouls, max_seconds, safe_lead }
 import ./scope { Scope, play_stays_in_scope }
 import ./setup { Setup, ShotClockLeft, Side }

@@ -1,7 +1,8 @@
 // The game as a tree, whose branches are made as they're needed.
 import ./advice { advise, opening }
 import ./model { Chance, average, true_chance, true_chance_after, weighted_sum_is_a_sum }
-import ./play { Event, Odds, Outcome, outcomes, sure }
+import ./odds { Odds, sure }
+import ./play { Event, Outcome, outcomes }
 import ./position { Choice, Position }
 import ./rulebook { events_fit_the_choice }
 import ./scope { play_stays_in_scope }
