@@ -1,12 +1,12 @@
 // What the page tells a coach about a situation.
-import ./model { Chance, certain, defending_hands_over, true_chance, true_chance_after }
+import ./model { Chance, certain, defending_hands_over, percentage_point, true_chance, true_chance_after }
 import ./position { Choice, Position }
 import ./setup { Timing }
 import ./situation { Situation }
 import ./solver { Option, Solution }
 
-// A gap of less than a twentieth of a percentage point would be shown as none at all.
-const smallest_edge = certain / 2000
+// A smaller gap would be shown as none at all.
+const smallest_edge = percentage_point / 20
 
 pub data Advice {
   options: List<Option>,

@@ -2,7 +2,6 @@
 import icons { Icon }
 import ./analysis
 import ./colors
-import ./model { certain }
 import ./narration
 import ./odds { sure }
 import ./tree { Branch, Fork, Step }
@@ -106,12 +105,12 @@ view Node(branch: Branch, note: Str, on.pick) {
 
   <button class="plain node {color(branch.step)}" class.best={@is_best} on.click={on.pick()}>
     if branch.step is :happened(_) {
-      <span class="odds">{words.percent(branch.odds * (certain / sure))}</span>
+      <span class="odds">{words.percent(branch.odds)}</span>
     }
     <span class="title">{narration.title(branch)}</span>
     <b>{words.percent(branch.chance)}</b>
     <small>{note}</small>
-    <span class="fill" style.width="{F64(branch.chance) / 1e7}%"></span>
+    <span class="fill" style.width="{words.unrounded_percent(branch.chance)}%"></span>
   </button>
 }
 

@@ -2,6 +2,7 @@
 import ./analysis
 import ./colors
 import ./flips { Cell, Stretch, Zoom }
+import ./model { percentage_point }
 import ./position { Choice, Fouls }
 import ./setup { Timing }
 import ./situation { Lead, Situation, TimeLeft }
@@ -191,7 +192,7 @@ fn seconds_in(stretch: Stretch) -> Text {
   }
 }
 
-// A square's color deepens at edges of half a percentage point, two points and five.
-fn depth(cell: Cell) -> Int {
-  [5_000_000, 20_000_000, 50_000_000].count(edge => cell.advice.edge() >= edge)
-}
+// A square's color gets a step deeper at each of these edges.
+const deeper_at = [percentage_point / 2, 2 * percentage_point, 5 * percentage_point]
+
+fn depth(cell: Cell) -> Int { deeper_at.count(edge => cell.advice.edge() >= edge) }

@@ -5,8 +5,9 @@ import ./play { Outcome, outcomes }
 import ./position { Choice, Position }
 import ./setup { Setup }
 
-// A chance of winning is counted in billionths, and is always ours.
-pub const certain = 1_000_000_000
+// A chance of winning is counted in billionths, as odds are, and is always ours.
+pub const certain = sure
+pub const percentage_point = certain / 100
 
 pub type Chance = Int where 0 <= it <= certain
 

@@ -2,7 +2,7 @@
 import ./model {
   Chance, best_of, certain, holding_wins, true_chance, true_chance_after, weighted_sum,
 }
-import ./odds { millionth, sure }
+import ./odds { millionth, odds_of, sure }
 import ./play { outcomes }
 import ./position { Choice, Fouls, Margin, Phase, Position, max_fouls, max_seconds, safe_lead }
 import ./scope { Scope, play_stays_in_scope }
@@ -210,7 +210,7 @@ fn weigh(setup: Setup, scope: Scope, later: Rows, position: Position, choice: Ch
 }
 
 table final_chance(setup: Setup, margin: Margin) -> Chance {
-  _ | 0   => setup.overtime.units * (certain / 1000)
+  _ | 0   => odds_of(setup.overtime)
   _ | 1.. => certain
   _ | _   => 0
 }

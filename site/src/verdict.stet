@@ -29,7 +29,7 @@ pub view Verdict() {
 }
 
 view Bar(chance: Chance) {
-  <span class="bar"><span style.width="{F64(chance) / 1e7}%"></span></span>
+  <span class="bar"><span style.width="{words.unrounded_percent(chance)}%"></span></span>
 }
 
 fn reason(advice: Advice, phase: Phase) -> Text {

@@ -1,6 +1,6 @@
 // How numbers and choices are put into words.
 import ./advice { Advice }
-import ./model { Chance, certain }
+import ./model { Chance, certain, percentage_point }
 import ./position { Choice, Fouls, Phase }
 
 pub fn clock(seconds: Int) -> Text { "{seconds / 60}:{(seconds % 60).zero_pad(2)}" }
@@ -32,7 +32,7 @@ pub fn percent(chance: Chance) -> Text {
 
 // The same for a small space, in whole numbers and with no sign.
 pub fn short_percent(chance: Chance) -> Text {
-  rounded = (chance + certain / 200) / (certain / 100)
+  rounded = (chance + percentage_point / 2) / percentage_point
   if rounded == 0 and chance > 0 { return "<1" }
   if rounded == 100 and chance < certain { ">99" } else { "{rounded}" }
 }
@@ -40,7 +40,10 @@ pub fn short_percent(chance: Chance) -> Text {
 // A chance, or the gap between two, in percentage points.
 pub fn points(chance: Chance) -> Text { "{tenths(chance) / 10}.{tenths(chance) % 10}" }
 
-fn tenths(chance: Chance) -> Int { (chance + certain / 2000) / (certain / 1000) }
+fn tenths(chance: Chance) -> Int { (chance + percentage_point / 20) / (percentage_point / 10) }
+
+// For the width of a bar.
+pub fn unrounded_percent(chance: Chance) -> F64 { F64(chance) / F64(percentage_point) }
 
 pub fn call(advice: Advice, phase: Phase) -> Str {
   match advice.headline() {
