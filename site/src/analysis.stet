@@ -10,8 +10,11 @@ import ./setup { Setup }
 import ./situation { Situation }
 import ./solver { solve }
 
-pub var situation = link.read_situation(router.query("game") else "") else Situation {}
-pub var setup = link.read_setup(router.query("numbers") else "") else Setup {}
+// The link that the page was opened with, which never changes.
+pub var opened = link.read_query(router.query("game"), router.query("numbers"))
+
+pub var situation = @opened.situation
+pub var setup = @opened.setup
 
 // The whole minute is solved at once, so a new score or clock needs only a lookup.
 live scope = Scope { ..@situation.scope(), seconds: max_seconds }

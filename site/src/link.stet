@@ -5,6 +5,27 @@ import ./position { FoulCount, Fouls }
 import ./setup { Setup, ShotClockLeft, Team, Timing }
 import ./situation { Lead, Situation, TimeLeft, Turn }
 
+pub type Part = game | numbers
+
+// What a link holds. A part that's missing or damaged has its starting values.
+pub data Contents { situation: Situation, setup: Setup, damaged: List<Part> }
+
+pub fn write_query(situation: Situation, setup: Setup) -> Href {
+  "?game={write_situation(situation)}&numbers={write_setup(setup)}"
+}
+
+// A part is none if the link doesn't have it, and that isn't damage.
+pub fn read_query(game: Str?, numbers: Str?) -> Contents {
+  claim never panics
+
+  situation = if game is some(text) { read_situation(text) } else { Situation {} }
+  setup = if numbers is some(text) { read_setup(text) } else { Setup {} }
+  var damaged = List<Part>()
+  if situation is none { damaged.push(:game) }
+  if setup is none { damaged.push(:numbers) }
+  Contents { situation: situation else Situation {}, setup: setup else Setup {}, damaged }
+}
+
 // Such as "3_20_theirs_full_0_0". The last three are the shot clock, our fouls to give and theirs.
 pub fn write_situation(situation: Situation) -> Text {
   shot_clock = if situation.shot_clock is some(left) { "{left}" } else { "full" }

@@ -23,3 +23,13 @@ test "a number whose tenths wouldn't fit in an Int is refused" {
 expect ["5_2.0_1_24_50_14", "5.5_2_1_24_50_14", "5_2_1_24_50_14.0"].all(
   ending => read_setup("50_33_76_28_14_10_4_50_33_76_28_14_10_4_{ending}") is none
 )
+
+test "a part that's missing or damaged has its starting values, and only damage is reported" {
+  start = Contents { situation: Situation {}, setup: Setup {}, damaged: [] }
+  expect read_query(none, none) == start
+  expect read_query("", "") == Contents { ..start, damaged: [:game, :numbers] }
+  expect read_query("-4_9_theirs", "50_33")
+    == Contents { ..start, situation: Situation { margin: -4, seconds: 9 }, damaged: [:numbers] }
+  expect read_query("13_20_ours", with_their_free_throws("74"))
+    == Contents { ..start, setup: Setup { them: Team { free_throw: 74 } }, damaged: [:game] }
+}

@@ -6,61 +6,36 @@ import router
 import widgets/toasts
 import ./analysis
 import ./link
+import ./link_warnings
 
-live game = link.write_situation(analysis.situation)
-live numbers = link.write_setup(analysis.setup)
+live query = link.write_query(analysis.situation, analysis.setup)
 
-var warnings = link_warnings()
+task keep_address_up_to_date {
+  // A damaged link stays as it came, so that it can be corrected, and a reload warns of it again.
+  // That ends for good at the first change, or once its warnings have all been dismissed.
+  var seen = @query
+  await until @query != seen or not link_warnings.are_showing
 
-// A damaged link stays as it came, so that it can be corrected, and a reload warns of it again.
-var keeps_address = not @warnings.is_empty()
-
-fn link_warnings() -> List<Text> {
-  var found = List<Text>()
-  if router.query("game") is some(text) and link.read_situation(text) is none {
-    found.push("The link's score and clock couldn't be read, so this is an example.")
+  loop {
+    seen = @query
+    write_address_soon()
+    await until @query != seen
   }
-
-  if router.query("numbers") is some(text) and link.read_setup(text) is none {
-    found.push("The link's rates couldn't be read, so these are the usual ones.")
-  }
-
-  found
 }
 
-task warn_of_damaged_link {
-  // Each stays until it's dismissed, since nothing else shows that the numbers aren't the sender's.
-  for text in @warnings { toasts.show(text, kind: :error, duration: 0s) }
+// Browsers limit how often an address may change, so this waits for a slider to come to rest.
+action write_address_soon() {
+  restart if running
 
-  // A toast with no button doesn't say when it goes. These are the oldest, so they're listed last.
-  await next_draw()
-  while Window.find(".toast", "").any(((shown, _)) => @warnings.any(text => shown.contains(text))) {
-    await Window.wait_for_match(".toast:last-child")
-  }
-
-  @keeps_address = false
-}
-
-task notice_first_change {
-  opened = (@game, @numbers)
-  await until (@game, @numbers) != opened
-  @keeps_address = false
-}
-
-task update_address {
-  run while not @keeps_address
-  restart on @game, @numbers
-
-  // Browsers limit how often an address may change, so this waits for a slider to come to rest.
   await sleep(200ms)
-  router.replace("?game={@game}&numbers={@numbers}")
+  router.replace(@query)
 }
 
 action copy_link() {
   skip if running
 
   page = "{window.location.origin}{window.location.pathname}"
-  if await Clipboard.write("{page}?game={@game}&numbers={@numbers}") {
+  if await Clipboard.write("{page}{@query}") {
     toasts.show("The link is copied, with all your numbers.", kind: :success)
   } else {
     toasts.show("This browser wouldn't copy it. Use the address bar instead.", kind: :error)

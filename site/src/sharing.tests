@@ -19,10 +19,10 @@ test "a link that's copied straight after a change has that change" {
   tab.type("Margin", "-1")
   tab.type("Shot clock", "30")
   tab.click("Copy link")
-  query =
+  expected =
     "?game=-1_20_theirs_full_0_0&numbers=50_33_76_28_14_10_4_50_33_76_28_14_10_4_5_2_1_30_50_14"
-  expect (tab.copied() else "").ends_with("/{query}")
-  expect open_tab("/{query}", browser: "friend").value("Shot clock") == "30"
+  expect (tab.copied() else "").ends_with("/{expected}")
+  expect open_tab("/{expected}", browser: "friend").value("Shot clock") == "30"
 }
 
 test "a damaged link is pointed out, and its good half is used" {
@@ -31,6 +31,19 @@ test "a damaged link is pointed out, and its good half is used" {
   expect tab.is_visible("The link's rates couldn't be read, so these are the usual ones.")
   tab.visit("/?game=99_9_ours")
   expect tab.is_visible("The link's score and clock couldn't be read, so this is an example.")
+}
+
+test "the address waits for a fifth of a second after the last change" {
+  tab = open_tab("/")
+  wait(250ms)
+  for _ in 0..3 {
+    tab.click("One second more")
+    wait(150ms)
+    expect tab.address().starts_with("/?game=3_20_")
+  }
+
+  wait(100ms)
+  expect tab.address().starts_with("/?game=3_23_")
 }
 
 test "updating the address leaves a half-typed field alone" {
