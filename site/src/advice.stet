@@ -6,7 +6,7 @@ import ./situation { Situation }
 import ./solver { Option, Solution }
 
 // A smaller gap would be shown as none at all.
-const smallest_edge = percentage_point / 20
+pub const smallest_edge = percentage_point / 20
 
 pub data Advice {
   options: List<Option>,
@@ -157,9 +157,3 @@ pub fn Advice.edge(self) -> Chance {
 }
 
 pub fn Advice.is_toss_up(self) -> Bool { @runner_up is not none and @edge() < smallest_edge }
-
-// Whether this choice is part of a toss-up. One that isn't on offer counts as winning nothing.
-pub fn Advice.is_toss_up_with(self, choice: Choice) -> Bool {
-  chance = @options.first_where(it => it.choice == choice)?.chance else 0
-  @is_toss_up() and @best.chance - chance < smallest_edge
-}

@@ -1,5 +1,5 @@
 // Solves the game again with each number a little off, to see which ones the call depends on.
-import ./advice { Advice, advise }
+import ./advice { Advice, advise, smallest_edge }
 import ./input { Input, all_inputs }
 import ./model { certain, true_chance, true_chance_after }
 import ./number { Number }
@@ -7,16 +7,17 @@ import ./setup { Setup }
 import ./situation { Situation }
 import ./solver { solve }
 
-pub data Trial { value: Number, advice: Advice, changes_call: Bool }
+// A trial is marked if its change flips the call, which `earns_mark` decides.
+pub data Trial { value: Number, advice: Advice, is_marked: Bool }
 
 // A trial is none if the number is already at that end of its range.
 pub data Pair { input: Input, value: Number, lower: Trial?, higher: Trial?, swing: Int }
 
-pub fn Pair.changes_call(self) -> Bool {
-  (@lower?.changes_call else false) or (@higher?.changes_call else false)
+pub fn Pair.is_marked(self) -> Bool {
+  (@lower?.is_marked else false) or (@higher?.is_marked else false)
 }
 
-// The numbers that can change the call come first, and then those that move our chance the most.
+// The marked numbers come first, and then those that move our chance the most.
 pub fn try_all(setup: Setup, situation: Situation) -> List<Pair> {
   claim is_permutation(result.map(pair => pair.input), all_inputs)
   spec announced = advise(solve(setup, situation.scope()), situation)
@@ -50,7 +51,7 @@ pub fn try_both(setup: Setup, situation: Situation, usual: Advice, input: Input)
 }
 
 pub fn ranked(pairs: [Pair]) -> List<Pair> {
-  sorted = pairs.sorted_by(pair => (not pair.changes_call(), -pair.swing))
+  sorted = pairs.sorted_by(pair => (not pair.is_marked(), -pair.swing))
 
   // The sort moves the rows, and so the inputs, without losing any.
   proof permutation_map(sorted, pairs, pair => pair.input)
@@ -82,28 +83,34 @@ fn try_one(
   value = (input.value_in(setup) + change).clamp(Number(input.low()), Number(input.high()))
   if value == input.value_in(setup) { return none }
   advice = advise(solve(try input.set_in(setup, value), situation.scope()), situation)
-  Trial { value, advice, changes_call: is_different(advice, usual) }
+  Trial { value, advice, is_marked: earns_mark(advice, usual) }
 }
 
-// A toss-up is no reason to change the call, so long as the usual choice is part of it.
-fn is_different(advice: Advice, usual: Advice) -> Bool {
+// This is the whole rule for a mark. "Nothing wins" goes by our choices' own chances, so a trial
+// that reads 0% only because they would foul first hasn't come to that.
+fn earns_mark(advice: Advice, usual: Advice) -> Bool {
   if (advice.headline() == :nothing_wins) != (usual.headline() == :nothing_wins) { return true }
   if advice.expects_foul() or usual.expects_foul() {
     return advice.expects_foul() != usual.expects_foul()
   }
 
-  advice.best.choice != usual.best.choice and not advice.is_toss_up_with(usual.best.choice)
+  if advice.best.choice == usual.best.choice { return false }
+
+  // A toss-up is no reason to change the call, so long as the usual choice is part of it. One
+  // that's no longer on offer counts as winning nothing.
+  if_kept = advice.options.first_where(it => it.choice == usual.best.choice)?.chance else 0
+  not advice.is_toss_up() or advice.best.chance - if_kept >= smallest_edge
 }
 
 // The rest is for the claims above, and is never run.
 
 spec fn may_come_before(first: Pair, second: Pair) -> Bool {
-  if is_marked(first) != is_marked(second) { is_marked(first) } else { first.swing >= second.swing }
+  if has_mark(first) != has_mark(second) { has_mark(first) } else { first.swing >= second.swing }
 }
 
-spec fn is_marked(pair: Pair) -> Bool {
-  (pair.lower is some(lower) and lower.changes_call)
-    or (pair.higher is some(higher) and higher.changes_call)
+spec fn has_mark(pair: Pair) -> Bool {
+  (pair.lower is some(lower) and lower.is_marked)
+    or (pair.higher is some(higher) and higher.is_marked)
 }
 
 spec fn is_marked_if_decisive(
@@ -114,7 +121,7 @@ spec fn is_marked_if_decisive(
 ) -> Bool {
   tried = trial else return true
   changed = input.set_in(setup, tried.value) else return false
-  tried.changes_call or is_lost(changed, situation) == is_lost(setup, situation)
+  tried.is_marked or is_lost(changed, situation) == is_lost(setup, situation)
 }
 
 spec fn is_lost(setup: Setup, situation: Situation) -> Bool {
@@ -157,7 +164,7 @@ spec fn is_right_trial(
   changed = input.set_in(setup, value) else return false
   tried.value == value
     and tried.advice == advise(solve(changed, situation.scope()), situation)
-    and tried.changes_call == should_mark(changed, situation, usual, tried.advice)
+    and tried.is_marked == should_mark(changed, situation, usual, tried.advice)
 }
 
 // A trial is marked if "Nothing wins" or "Expect a foul" comes or goes, if a coach would lose 0.05

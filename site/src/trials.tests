@@ -8,7 +8,7 @@ test "a trial that ends in a toss-up doesn't count as changing the call" {
     .flat_map(pair => [pair.lower, pair.higher].filter_map(trial => trial))
     .filter(trial => trial.advice.best.choice != usual)
   expect others.any(trial => trial.advice.is_toss_up())
-  expect others.all(trial => trial.changes_call != trial.advice.is_toss_up())
+  expect others.all(trial => trial.is_marked != trial.advice.is_toss_up())
 }
 
 test "a toss-up between two other choices does change the call" {
@@ -21,7 +21,7 @@ test "a toss-up between two other choices does change the call" {
   // With 18 seconds on the shot clock, both quick shots beat running it down by 1.8 points.
   expect trial.value == 18 and trial.advice.is_toss_up()
   expect trial.advice.options.map(it => it.chance / 1_000_000) == [415, 433, 432]
-  expect trial.changes_call
+  expect trial.is_marked
 }
 
 test "losing a choice that wins nothing doesn't change the call, if the rest win nothing too" {
@@ -30,7 +30,7 @@ test "losing a choice that wins nothing doesn't change the call, if the rest win
   pair = try_all(Setup {}, situation).first_where(it => it.input == :span(:shot))
   trial = pair?.higher else panic("a shot can take longer")
   expect trial.advice.options.map(it => it.choice) == [:shoot_two, :shoot_three]
-  expect not trial.changes_call
+  expect not trial.is_marked
 }
 
 test "the reset is tried six seconds either way" {

@@ -22,7 +22,7 @@
 .result .muted { grid-column: 1 / -1; font-size: 0.75rem; }
 .result b { font-weight: 400; }
 .result:hover { box-shadow: 0 0 0 2px #ffb52e; }
-.changed { background: color-mix(in oklab, var(--choice) 24%, var(--card)); }
+.marked { background: color-mix(in oklab, var(--choice) 24%, var(--card)); }
 .fouled { --choice: var(--foul); }
 .lost { --choice: var(--muted-foreground); }
-.changed b { font-weight: 700; }
+.marked b { font-weight: 700; }

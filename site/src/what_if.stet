@@ -68,8 +68,8 @@ pub view WhatIf() {
 view Trials(report: Report) {
   var shows_all = false
 
-  // No number that changes the call is hidden.
-  live fewest = max(report.pairs.count(pair => pair.changes_call()), 5)
+  // No marked number is hidden.
+  live fewest = max(report.pairs.count(pair => pair.is_marked()), 5)
   live rows = List.filled_by(if @shows_all { report.pairs.size } else { @fewest }, rank => {
     Row { rank, number: report.pairs[rank].input.label() }
   })
@@ -104,7 +104,7 @@ view Result(input: Input, trial: Trial?, situation: Situation) {
   if trial is some(tried) {
     <button
       class="plain result {colors.call(tried.advice)}"
-      class.changed={tried.changes_call}
+      class.marked={tried.is_marked}
       disabled={not @is_current}
       on.click={analysis.enter(input, tried.value)}
     >
@@ -118,7 +118,7 @@ view Result(input: Input, trial: Trial?, situation: Situation) {
 }
 
 fn summary(pairs: [Pair]) -> Text {
-  count = pairs.count(pair => pair.changes_call())
+  count = pairs.count(pair => pair.is_marked())
   if count == 0 {
     return "The call holds through each of these changes. Pick one to apply it."
   }

@@ -10,7 +10,7 @@ test "the trials for a last shot are those worked out by hand" {
   // on twos or in overtime still leaves the two short, at 10.8%.
   expect tab.texts(css("tbody tr:first-child td"))
     == ["Our threes now 33%", "At 23% Quick two 9.0%", "At 43% Quick three 15.5%"]
-  expect tab.texts(css(".changed")) == ["At 23% Quick two 9.0%"]
+  expect tab.texts(css(".marked")) == ["At 23% Quick two 9.0%"]
   expect tab.texts(css("tbody tr:nth-child(2) td"))
     == ["Getting a shot now 5s", "At 4s Quick three 14.9%", "At 6s Quick three 9.9%"]
   expect tab.is_visible(
@@ -24,11 +24,11 @@ test "the trials for a last shot are those worked out by hand" {
 test "a trial can be applied, and the table is out of use until it has caught up" {
   tab = open_tab("/?game=-2_2_ours")
   wait(1s)
-  tab.click(css(".changed"))
+  tab.click(css(".marked"))
   expect tab.value("Our threes") == "23" and tab.texts(css(".verdict h2")) == ["Quick two"]
-  expect tab.is_visible("Working it out…") and tab.is_disabled(css(".changed"))
+  expect tab.is_visible("Working it out…") and tab.is_disabled(css(".marked"))
   wait(1s)
-  expect tab.texts(css(".changed")).has("At 33% Quick three 11.9%")
+  expect tab.texts(css(".marked")).has("At 33% Quick three 11.9%")
 }
 
 test "a number isn't tried past its limit" {
@@ -41,7 +41,7 @@ test "a number isn't tried past its limit" {
 
   // With a quicker foul they'd send us to the line. Two shots tie 76%² of the time, and we win
   // 45.5% of those, since they get a last heave. That's 26.3%, and three shots (4%) give 59.5%.
-  expect tab.texts(css(".changed")) == ["At 1s Expect a foul 27.6%"]
+  expect tab.texts(css(".marked")) == ["At 1s Expect a foul 27.6%"]
 
   // With one second left, no foul is quick enough.
   tab.click("One second less")
@@ -54,14 +54,14 @@ test "a number is marked if it leaves the call behind, even where the two that p
   tab.type("Shot clock reset", "24")
   wait(1s)
   expect tab.texts(css(".verdict h2")) == ["Run down the clock"]
-  expect tab.texts(css(".changed")).has("At 18s Quick two 43.3%")
+  expect tab.texts(css(".marked")).has("At 18s Quick two 43.3%")
 }
 
 test "the table is out of use after a change of the clock too" {
   tab = open_tab("/?game=-2_2_ours")
   wait(1s)
   tab.click("One second more")
-  expect tab.is_visible("Working it out…") and tab.is_disabled(css(".changed"))
+  expect tab.is_visible("Working it out…") and tab.is_disabled(css(".marked"))
 }
 
 test "a trial has the color of its own call" {
@@ -90,8 +90,8 @@ test "a trial says that nothing wins, unless its change gives a choice some chan
   tab.click("Show all 20")
 
   // They use up the last second by missing on purpose, unless the foul or the rebound is quicker.
-  expect tab.texts(css(".changed b")) == ["Foul", "Foul"]
-  expect tab.texts(css(".result:not(.changed) b")) == List.filled(37, "Nothing wins")
+  expect tab.texts(css(".marked b")) == ["Foul", "Foul"]
+  expect tab.texts(css(".result:not(.marked) b")) == List.filled(37, "Nothing wins")
   expect tab.count(css(".result.lost")) == 37
 }
 
@@ -102,7 +102,7 @@ test "a trial that takes away our last chance is marked, counted and put first" 
 
   // With a slower rebound or foul nothing wins, though a foul is as good as anything else.
   expect tab.texts(css(".result.lost")) == ["At 2s Nothing wins 0%", "At 3s Nothing wins 0%"]
-  expect tab.texts(css(".changed")) == ["At 2s Nothing wins 0%", "At 3s Nothing wins 0%"]
+  expect tab.texts(css(".marked")) == ["At 2s Nothing wins 0%", "At 3s Nothing wins 0%"]
   expect tab.texts(css("tbody td:first-child"))[..2] == ["Rebounding now 1s", "Fouling now 2s"]
   expect tab.is_visible(
     "For 2 of the 20 numbers, a change below flips the call. Pick one to apply it."
@@ -111,14 +111,14 @@ test "a trial that takes away our last chance is marked, counted and put first" 
   tab.type("Clock", "3")
   tab.type("Rebounding", "0")
   wait(1s)
-  expect tab.texts(css(".changed")) == ["At 3s Nothing wins 0%", "At 1s Nothing wins 0%"]
+  expect tab.texts(css(".marked")) == ["At 3s Nothing wins 0%", "At 1s Nothing wins 0%"]
 }
 
 test "a trial that gives a lost game a chance is marked, and with none the call holds" {
   tab = open_tab("/?game=-4_3_line")
   wait(1s)
   expect tab.texts(css(".verdict h2")) == ["Nothing wins"]
-  expect tab.texts(css("tr:has(.changed) td:first-child, .changed")) == [
+  expect tab.texts(css("tr:has(.marked) td:first-child, .marked")) == [
     "Fouling now 2s",
     "At 1s Try to make it 0.1%",
     "Rebounding now 1s",
@@ -132,7 +132,7 @@ test "a trial that gives a lost game a chance is marked, and with none the call 
   wait(1s)
   tab.click("Show all 20")
   expect tab.texts(css(".result b")) == List.filled(39, "Nothing wins")
-  expect tab.count(css(".changed")) == 0
+  expect tab.count(css(".marked")) == 0
   expect tab.is_visible("The call holds through each of these changes. Pick one to apply it.")
 }
 
@@ -142,7 +142,7 @@ test "a trial that reads 0% only because they would foul first isn't marked" {
   expect tab.texts(css(".verdict .eyebrow, .verdict h2"))
     == ["The call · we win 0.8%", "Expect a foul"]
   tab.click("Show all 20")
-  expect tab.texts(css("tr:has(.changed) td:first-child, .changed"))
+  expect tab.texts(css("tr:has(.marked) td:first-child, .marked"))
     == ["Fouling now 2s", "At 3s Quick three 8.9%"]
   cells = tab.texts(css("tbody td")).join(" | ")
   expect cells.contains("Their late fouls now 4% | At 0% Expect a foul 0% |")
@@ -154,7 +154,7 @@ test "a trial that leaves no time for the foul that was called is marked" {
   tab = open_tab("/?game=3_3_theirs")
   wait(1s)
   expect tab.texts(css(".verdict .eyebrow, .verdict h2")) == ["The call · we win 99.2%", "Foul"]
-  expect tab.texts(css("tr:has(.changed) td:first-child, .changed"))
+  expect tab.texts(css("tr:has(.marked) td:first-child, .marked"))
     == ["Fouling now 2s", "At 3s Defend 91.1%"]
 }
 
