@@ -1,5 +1,7 @@
 // What the page tells a coach about a situation.
-import ./model { Chance, certain, defending_hands_over, percentage_point, true_chance, true_chance_after }
+import ./model {
+  Chance, certain, defending_hands_over, percentage_point, true_chance, true_chance_after,
+}
 import ./position { Choice, Position }
 import ./setup { Timing }
 import ./situation { Situation }

@@ -18,9 +18,9 @@ task warn_until_dismissed {
   @are_showing = false
 }
 
-// A toast with no button doesn't say when it's dismissed, so this looks for their texts on the page.
-// It looks again only when the last toast in the list goes. So these have to be the oldest, which
-// are listed last.
+// A toast with no button doesn't say when it's dismissed, so this looks for their texts on the
+// page. It looks again only when the last toast in the list goes. So these have to be the oldest,
+// which are listed last.
 fn watch_until_oldest_toasts_go(texts: [Text]) {
   await next_draw()
   while texts.any(text => is_in_a_toast(text)) { await Window.wait_for_match(".toast:last-child") }

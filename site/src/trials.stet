@@ -44,10 +44,11 @@ pub fn try_all(setup: Setup, situation: Situation) -> List<Pair> {
 }
 
 pub fn try_both(setup: Setup, situation: Situation, usual: Advice, input: Input) -> Pair {
-  lower = try_one(setup, situation, usual, input, -nudge(input))
-  higher = try_one(setup, situation, usual, input, nudge(input))
+  value = input.value_in(setup)
+  lower = try_one(setup, situation, usual, input, max(value - nudge(input), Number(input.low())))
+  higher = try_one(setup, situation, usual, input, min(value + nudge(input), Number(input.high())))
   swing = ((higher?.advice else usual).chance() - (lower?.advice else usual).chance()).abs()
-  Pair { input, value: input.value_in(setup), lower, higher, swing }
+  Pair { input, value, lower, higher, swing }
 }
 
 pub fn ranked(pairs: [Pair]) -> List<Pair> {
@@ -69,18 +70,11 @@ fn try_one(
   situation: Situation,
   usual: Advice,
   input: Input,
-  change: Number,
+  value: Number,
 ) -> Trial? {
-  require change == nudge(input) or change == -nudge(input)
-  spec target = (input.value_in(setup) + change).clamp(Number(input.low()), Number(input.high()))
-  claim is_right_trial(setup, situation, usual, input, target, result)
+  require input.allows(value)
+  claim is_right_trial(setup, situation, usual, input, value, result)
 
-  // The rule above is opaque to callers, and `try_all` needs this much of it.
-  claim if (usual.best.chance == 0) == is_lost(setup, situation) {
-    is_marked_if_decisive(setup, situation, input, result)
-  }
-
-  value = (input.value_in(setup) + change).clamp(Number(input.low()), Number(input.high()))
   if value == input.value_in(setup) { return none }
   advice = advise(solve(try input.set_in(setup, value), situation.scope()), situation)
   Trial { value, advice, is_marked: earns_mark(advice, usual) }
@@ -158,7 +152,6 @@ spec fn is_right_trial(
   value: Number,
   trial: Trial?,
 ) -> Bool {
-  opaque
   if value == input.value_in(setup) { return trial is none }
   tried = trial else return false
   changed = input.set_in(setup, value) else return false
