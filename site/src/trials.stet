@@ -43,7 +43,24 @@ pub fn try_all(setup: Setup, situation: Situation) -> List<Pair> {
   ranked(pairs)
 }
 
-pub fn try_both(setup: Setup, situation: Situation, usual: Advice, input: Input) -> Pair {
+// The same, for a page that has no worker. With fouls to give it takes seconds, so the page gets a
+// turn after each number. The page passes the advice that it has from solving the whole minute, and
+// it's only tested that this meets the claim's condition.
+pub fn try_all_with_pauses(setup: Setup, situation: Situation, usual: Advice) -> List<Pair> {
+  claim if usual == advise(solve(setup, situation.scope()), situation) {
+    result == try_all(setup, situation)
+  }
+
+  var pairs = List<Pair>()
+  for input in all_inputs {
+    pairs.push(try_both(setup, situation, usual, input))
+    await sleep(10ms)
+  }
+
+  ranked(pairs)
+}
+
+fn try_both(setup: Setup, situation: Situation, usual: Advice, input: Input) -> Pair {
   value = input.value_in(setup)
   lower = try_one(setup, situation, usual, input, max(value - nudge(input), Number(input.low())))
   higher = try_one(setup, situation, usual, input, min(value + nudge(input), Number(input.high())))
@@ -51,7 +68,7 @@ pub fn try_both(setup: Setup, situation: Situation, usual: Advice, input: Input)
   Pair { input, value, lower, higher, swing }
 }
 
-pub fn ranked(pairs: [Pair]) -> List<Pair> {
+fn ranked(pairs: [Pair]) -> List<Pair> {
   sorted = pairs.sorted_by(pair => (not pair.is_marked(), -pair.swing))
 
   // The sort moves the rows, and so the inputs, without losing any.

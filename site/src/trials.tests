@@ -1,3 +1,4 @@
+import ./position { Fouls }
 import ./scope { Scope }
 import ./setup { Timing }
 
@@ -48,4 +49,10 @@ test "the trials of the shot clock's length have the owner's figures" {
   pair = try_both(Setup {}, situation, usual, :span(:shot_clock))
   chances = [pair.lower, pair.higher].filter_map(trial => trial?.advice.chance())
   expect chances.map(chance => (chance + 5000) / 10_000) == [lower, higher]
+}
+
+test "the table is the same when the page works it out itself, from the whole minute's advice" {
+  situation = Situation { margin: -1, seconds: 4, shot_clock: 3, fouls: Fouls { them: 1 } }
+  usual = advise(solve(Setup {}, Scope { ..situation.scope(), seconds: 60 }), situation)
+  expect (await try_all_with_pauses(Setup {}, situation, usual)) == try_all(Setup {}, situation)
 }

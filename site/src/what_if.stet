@@ -4,7 +4,7 @@ import worker
 import extra/data_table
 import ./analysis
 import ./colors
-import ./input { Input, all_inputs }
+import ./input { Input }
 import ./number { write_number }
 import ./setup { Setup }
 import ./situation { Situation }
@@ -29,20 +29,9 @@ task run_trials {
   await sleep(300ms)
   from_worker = await worker.run(() => trials.try_all(setup, situation))
 
-  if from_worker is some(pairs) {
-    @report = Report { setup, situation, pairs }
-    return
-  }
-
-  // The worker's script couldn't be loaded. With fouls to give this takes seconds, so the page gets
-  // a turn after each number.
-  var tried = List<Pair>()
-  for input in all_inputs {
-    tried.push(trials.try_both(setup, situation, analysis.advice, input))
-    await sleep(10ms)
-  }
-
-  @report = Report { setup, situation, pairs: trials.ranked(tried) }
+  // That's none if the worker's script couldn't be loaded.
+  pairs = from_worker else await trials.try_all_with_pauses(setup, situation, analysis.advice)
+  @report = Report { setup, situation, pairs }
 }
 
 pub view WhatIf() {
