@@ -1,3 +1,4 @@
+import ./helpers { is_close, rounding_allowance }
 import ./link { read_situation }
 import ./plain { Moment, Plain, Weighed }
 import ./scope { Scope }
@@ -5,10 +6,6 @@ import ./setup { Setup, Team }
 import ./situation { Turn, max_margin }
 import ./solver { solve }
 import ./words
-
-fn is_close(chance: Chance, expected: F64, within: F64) -> Bool {
-  (F64(chance) / 1e9 - expected).abs() < within
-}
 
 fn moment(setup: Setup, situation: Situation) -> Moment {
   full = setup.timing.shot_clock
@@ -37,10 +34,7 @@ fn expect_same_advice(solution: Solution, edit plain: Plain, situation: Situatio
   now = moment(solution.setup, situation)
   expected = our_choices(edit plain, now, situation.turn)
 
-  // Rounding down at each step costs a few billionths in all, and a hurried shot under a millionth.
-  // The buzzer can hurry one shot, and the shot clock a second if it starts with too little time.
-  can_hurry = situation.turn != :line and now.shot_clock < min(solution.setup.timing.shot, now.left)
-  rounding = if can_hurry { 2e-6 } else { 1e-6 }
+  rounding = rounding_allowance(solution.setup, situation.position(solution.setup.timing))
   expect advice.options.map(it => it.choice) == expected.map(it => it.choice)
   for i, it in expected {
     expect is_close(advice.options[i].chance, it.chance, rounding)

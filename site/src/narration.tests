@@ -1,8 +1,5 @@
+import ./helpers { at }
 import ./tree { Fork, Step }
-
-fn at(seconds: Int, margin: Int, ball: Side, phase: Phase) -> Position {
-  Position { seconds, margin, ball, phase }
-}
 
 fn box(step: Step, ball: Side, phase: Phase, chance: Int = 0) -> Branch {
   from = at(9, 0, ball, phase)

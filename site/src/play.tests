@@ -1,3 +1,4 @@
+import ./helpers { at }
 import ./setup { ShotClockLeft, Team, Timing }
 
 // No two of these rates are alike, so using the wrong one changes an answer.
@@ -21,16 +22,6 @@ const game = Setup {
     late_foul: 7,
   },
   timing: Timing { shot: 5, foul: 2, rebound: 1, shot_clock: 24, reset: 16 },
-}
-
-fn at(
-  seconds: Int,
-  margin: Int,
-  ball: Side,
-  phase: Phase,
-  shot_clock: ShotClockLeft? = none,
-) -> Position {
-  Position { seconds, margin, ball, phase, shot_clock }
 }
 
 fn results(from: Position, choice: Choice, setup: Setup = game) -> List<(Event, Int, Position)> {

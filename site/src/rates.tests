@@ -1,6 +1,7 @@
 import random
-import test_tabs { BrowserTab, css, open_blank_tab, open_tab, wait }
+import test_tabs { BrowserTab, css, open_tab, wait }
 import ./input { all_inputs }
+import ./page_helpers { open_on_touch_screen }
 
 with test_tabs
 
@@ -101,9 +102,7 @@ test "undoing a reset keeps a number that was entered since" {
 
 test "a field that's half typed gives way when a finger moves its slider" {
   set_time_limit(120s)
-  tab = open_blank_tab()
-  tab.add_touch_screen()
-  tab.visit("/")
+  tab = open_on_touch_screen("/", width: 1280, height: 800)
   tab.type("Their threes", "x")
   tab.tap("Their threes, slider")
   expect tab.value("Their threes") == tab.value("Their threes, slider")
@@ -208,10 +207,7 @@ test "a slider moves by whole points, and leaves its rate alone until it's moved
 
 test "the widest percentages fit in their field on a phone" {
   set_time_limit(120s)
-  tab = open_blank_tab()
-  tab.add_touch_screen()
-  tab.resize(320, 700)
-  tab.visit("/")
+  tab = open_on_touch_screen("/", width: 320, height: 700)
   for text in ["99.9", "100"] {
     tab.type("Their threes", text)
     expect not tab.overflows_horizontally("Their threes")

@@ -1,16 +1,9 @@
 import random
-import test_tabs { BrowserTab, css, open_blank_tab, wait }
+import test_tabs { BrowserTab, css, wait }
 import ./input { all_inputs }
+import ./page_helpers { open_on_touch_screen }
 
 with test_tabs
-
-fn open_on_phone(address: Str) -> BrowserTab {
-  tab = open_blank_tab()
-  tab.add_touch_screen()
-  tab.resize(360, 740)
-  tab.visit(address)
-  tab
-}
 
 // Puts a finger down at a share of the target's width, takes it through points that are measured
 // from there, and lifts it. Returns how far the page scrolled.
@@ -36,7 +29,7 @@ const thumb = 0.38
 
 test "a swipe from a rate's slider scrolls the page, and leaves the rate and its tenth" {
   set_time_limit(120s)
-  tab = open_on_phone("/?game=2_4_theirs")
+  tab = open_on_touch_screen("/?game=2_4_theirs")
   tab.type("Their threes", "35.4")
   for share in [0.05, thumb] {
     for end in [(0.0, -80.0), (0.0, 80.0), (5.0, -80.0)] {
@@ -50,7 +43,7 @@ test "a swipe from a rate's slider scrolls the page, and leaves the rate and its
 
 test "swipes from the scoreboard's sliders leave the game, and the walk down the tree" {
   set_time_limit(120s)
-  tab = open_on_phone("/?game=2_4_theirs")
+  tab = open_on_touch_screen("/?game=2_4_theirs")
   tab.click(css(".level-1 > li > .node .title", text: "We foul"))
   for slider in ["Margin", "Clock", "Shot clock left"] {
     expect swipe(tab, slider, 0.3, [(0.0, -40.0)]) > 0.0
@@ -61,7 +54,7 @@ test "swipes from the scoreboard's sliders leave the game, and the walk down the
 
 test "a finger moves a slider by dragging it sideways, or by tapping it" {
   set_time_limit(120s)
-  tab = open_on_phone("/?game=2_4_theirs")
+  tab = open_on_touch_screen("/?game=2_4_theirs")
   tab.type("Their threes", "35.4")
   box = tab.bounding_box(threes)
   tab.finger_down(threes, box.width * thumb, box.height / 2.0)
@@ -80,7 +73,7 @@ test "a finger moves a slider by dragging it sideways, or by tapping it" {
 
 test "no swipe that scrolls changes anything, wherever it starts and however it wanders" {
   set_time_limit(300s)
-  tab = open_on_phone("/?game=2_4_theirs&numbers={"35.4_".repeat(14)}5_2_1_24_35.4_14")
+  tab = open_on_touch_screen("/?game=2_4_theirs&numbers={"35.4_".repeat(14)}5_2_1_24_35.4_14")
   tab.click(css(".level-1 > li > .node .title", text: "We foul"))
   wait(1s)
 

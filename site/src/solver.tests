@@ -1,3 +1,4 @@
+import ./helpers { is_close, rounding_allowance }
 import ./input { all_inputs }
 import ./number { Number }
 import ./plain { Moment, Plain, Weighed }
@@ -6,16 +7,6 @@ import ./setup { Team, Timing }
 
 type ShortClock = Int where 1 <= it <= 6
 type LongClock = Int where 7 <= it <= 60
-
-// Rounding down at each step costs a few billionths in all, and a hurried shot under a millionth.
-// The buzzer can hurry one shot, and the shot clock a second if it starts with too little time.
-fn rounding(setup: Setup, position: Position) -> F64 {
-  if position.shot_clock is some(left) and left < setup.timing.shot { 2e-6 } else { 1e-6 }
-}
-
-fn is_close(chance: Chance, expected: F64, within: F64) -> Bool {
-  (F64(chance) / 1e9 - expected).abs() < within
-}
 
 // A shot clock that's off is one that outlasts the game.
 fn moment(position: Position) -> Moment {
@@ -71,7 +62,7 @@ fn up_to(most: Fouls) -> List<Fouls> {
 // The tree shows the worse choices too.
 fn expect_same_choices(solution: Solution, edit plain: Plain, seconds: Seconds, widest: Int) {
   for tied in up_to(solution.scope.fouls).flat_map(fouls => ties(solution, seconds, fouls)) {
-    within = rounding(solution.setup, tied)
+    within = rounding_allowance(solution.setup, tied)
     for margin in -widest..=widest {
       position = Position { ..tied, margin }
       options = solution.options(position)
