@@ -5,6 +5,17 @@ with test_tabs
 const call = ".verdict h2, .verdict li b"
 const extras = ".minor-reading, .counts [aria-pressed=true]"
 
+test "the dials step by one, and stop at their ends" {
+  tab = open_tab("/")
+  tab.click("One point less")
+  tab.click("One second more")
+  expect tab.texts(css(".reading")) == ["Up 2", "0:21"]
+  tab.type("Clock", "1")
+  tab.type("Margin", "12")
+  expect tab.is_disabled("One second less") and tab.is_disabled("One point more")
+  expect not tab.is_disabled("One second more") and not tab.is_disabled("One point less")
+}
+
 test "a short shot clock turns a foul into defending" {
   tab = open_tab("/?game=-2_22_theirs")
   expect tab.texts(css(extras)) == ["Full", "0", "0"] and tab.count(css(".toast")) == 0
