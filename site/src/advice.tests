@@ -85,8 +85,7 @@ test "with the usual rates, every square agrees with the plain model" {
   }
 }
 
-// The owner's cases. Each gives the call, our chance, and each choice's, in thousandths of a
-// percent.
+// A game's call, our chance, and each choice's, in thousandths of a percent.
 fn answer(game: Str) -> Text { answer_with(Setup {}, game) }
 
 fn answer_with(setup: Setup, game: Str) -> Text {

@@ -2,6 +2,16 @@ import test_tabs { BrowserTab, css, open_tab, wait }
 
 with test_tabs
 
+const bad_game = "The link's score and clock couldn't be read, so this is an example."
+const bad_rates = "The link's rates couldn't be read, so these are the usual ones."
+
+fn link_with(their_free_throws: Str, fouling: Str = "2") -> Text {
+  "/?game=1_13_theirs_full_0_0"
+    + "&numbers=50_33_76_28_14_10_4_50_33_{their_free_throws}_28_14_10_4_5_{fouling}_1_24_50_14"
+}
+
+// The address, and "Copy link".
+
 test "a reload keeps what was entered" {
   tab = open_tab("/")
   tab.click("Miss it on purpose?")
@@ -14,23 +24,14 @@ test "a reload keeps what was entered" {
   expect tab.count(css(".toast")) == 0
 }
 
-test "a link that's copied straight after a change has that change" {
+test "a reload keeps every tenth" {
   tab = open_tab("/")
-  tab.type("Margin", "-1")
-  tab.type("Shot clock", "30")
-  tab.click("Copy link")
-  expected =
-    "?game=-1_20_theirs_full_0_0&numbers=50_33_76_28_14_10_4_50_33_76_28_14_10_4_5_2_1_30_50_14"
-  expect (tab.copied() else "").ends_with("/{expected}")
-  expect open_tab("/{expected}", browser: "friend").value("Shot clock") == "30"
-}
-
-test "a damaged link is pointed out, and its good half is used" {
-  tab = open_tab("/?game=-4_9_ours&numbers=50_33")
-  expect tab.texts(css(".reading")) == ["Down 4", "0:09"]
-  expect tab.is_visible("The link's rates couldn't be read, so these are the usual ones.")
-  tab.visit("/?game=99_9_ours")
-  expect tab.is_visible("The link's score and clock couldn't be read, so this is an example.")
+  tab.type("Our late fouls", "0,1")
+  tab.type("We win overtime", "99.9")
+  wait(250ms)
+  tab.reload()
+  expect tab.value("Our late fouls") == "0.1" and tab.value("We win overtime") == "99.9"
+  expect tab.count(css(".toast")) == 0
 }
 
 test "the address waits for a fifth of a second after the last change" {
@@ -53,14 +54,18 @@ test "updating the address leaves a half-typed field alone" {
   expect tab.is_focused("Their threes") and tab.address().contains("_50_4_76_")
 }
 
-test "the warning of a damaged link waits to be read, even in a tab that's out of sight" {
-  tab = open_tab("/?game=99_9_ours&numbers=50_33")
-  tab.hide()
-  wait(10m)
-  tab.show()
-  expect tab.is_visible("The link's score and clock couldn't be read, so this is an example.")
-  expect tab.is_visible("The link's rates couldn't be read, so these are the usual ones.")
+test "a link that's copied straight after a change has that change" {
+  tab = open_tab("/")
+  tab.type("Margin", "-1")
+  tab.type("Shot clock", "30")
+  tab.click("Copy link")
+  expected =
+    "?game=-1_20_theirs_full_0_0&numbers=50_33_76_28_14_10_4_50_33_76_28_14_10_4_5_2_1_30_50_14"
+  expect (tab.copied() else "").ends_with("/{expected}")
+  expect open_tab("/{expected}", browser: "friend").value("Shot clock") == "30"
 }
+
+// Links that can be read.
 
 test "a link that's edited by hand is taken, with no warning" {
   tab = open_tab("/?game=3_20_theirs&numbers=50_33_76_28_14_10_4_50_33_76_28_14_10_4_5_2_1_24_5")
@@ -88,21 +93,6 @@ test "a link with nineteen numbers has a reset as long as its shot clock, and no
     == ["The call · we win 56.2%", "Run down the clock"]
 }
 
-test "a link's game is taken with all six parts in range, or else pointed out" {
-  tab = open_tab("/?game=-3_45_ours_9_2_1")
-  expect tab.texts(css(".verdict .eyebrow, .verdict h2, .toast"))
-    == ["The call · we win 18.3%", "Quick three"]
-  for game in ["0_30_ours_8", "0_30_ours_0_0_0", "0_30_ours_full_3_0"] {
-    tab.visit("/?game={game}")
-    expect tab.is_visible("The link's score and clock couldn't be read, so this is an example.")
-  }
-}
-
-fn link_with(their_free_throws: Str, fouling: Str = "2") -> Text {
-  "/?game=1_13_theirs_full_0_0"
-    + "&numbers=50_33_76_28_14_10_4_50_33_{their_free_throws}_28_14_10_4_5_{fouling}_1_24_50_14"
-}
-
 test "a link brings a rate's tenth, and so do Undo and a copy of the link" {
   tab = open_tab(link_with("74.4"))
   expect tab.texts(css(".verdict h2, .verdict li b, .toast")) == ["Defend", "55.0%", "54.9%"]
@@ -114,16 +104,6 @@ test "a link brings a rate's tenth, and so do Undo and a copy of the link" {
   expect (tab.copied() else "").ends_with(link_with("74.4"))
 }
 
-test "a reload keeps every tenth" {
-  tab = open_tab("/")
-  tab.type("Our late fouls", "0,1")
-  tab.type("We win overtime", "99.9")
-  wait(250ms)
-  tab.reload()
-  expect tab.value("Our late fouls") == "0.1" and tab.value("We win overtime") == "99.9"
-  expect tab.count(css(".toast")) == 0
-}
-
 test "a link's whole rate comes to be written with no decimal" {
   tab = open_tab(link_with("74.0"))
   expect tab.texts(css(".verdict .eyebrow, .verdict h2, .toast"))
@@ -132,15 +112,43 @@ test "a link's whole rate comes to be written with no decimal" {
   expect tab.address().ends_with(link_with("74"))
 }
 
+// The warnings of a damaged link.
+
+test "a damaged link is pointed out, and its good half is used" {
+  tab = open_tab("/?game=-4_9_ours&numbers=50_33")
+  expect tab.texts(css(".reading")) == ["Down 4", "0:09"]
+  expect tab.is_visible(bad_rates)
+  tab.visit("/?game=99_9_ours")
+  expect tab.is_visible(bad_game)
+}
+
+test "a link's game is taken with all six parts in range, or else pointed out" {
+  tab = open_tab("/?game=-3_45_ours_9_2_1")
+  expect tab.texts(css(".verdict .eyebrow, .verdict h2, .toast"))
+    == ["The call · we win 18.3%", "Quick three"]
+  for game in ["0_30_ours_8", "0_30_ours_0_0_0", "0_30_ours_full_3_0"] {
+    tab.visit("/?game={game}")
+    expect tab.is_visible(bad_game)
+  }
+}
+
 test "any other decimal in a link is pointed out" {
   (rate, fouling) = each(("74.45", "2"), ("74.", "2"), ("74,4", "2"), ("74.4", "2.0"))
   tab = open_tab(link_with(rate, fouling: fouling))
-  expect tab.is_visible("The link's rates couldn't be read, so these are the usual ones.")
+  expect tab.is_visible(bad_rates)
   expect tab.value("Their free throws") == "76"
 }
 
-const bad_game = "The link's score and clock couldn't be read, so this is an example."
-const bad_rates = "The link's rates couldn't be read, so these are the usual ones."
+test "the warning of a damaged link waits to be read, even in a tab that's out of sight" {
+  tab = open_tab("/?game=99_9_ours&numbers=50_33")
+  tab.hide()
+  wait(10m)
+  tab.show()
+  expect tab.is_visible(bad_game)
+  expect tab.is_visible(bad_rates)
+}
+
+// How long a damaged address stays.
 
 test "a link with a bad rate keeps its address and warns again, until that's dismissed" {
   tab = open_tab(link_with("74.45"))
@@ -155,14 +163,6 @@ test "a link with a bad rate keeps its address and warns again, until that's dis
   expect tab.count(css(".toast")) == 0
 }
 
-test "entering a number lets a damaged link's address catch up" {
-  tab = open_tab(link_with("74.45"))
-  tab.type("Their free throws", "74.4")
-  wait(250ms)
-  expect tab.address() == link_with("74.4")
-  expect tab.texts(css(".verdict li.choice-foul b")) == ["54.9%"]
-}
-
 test "a link with a bad game keeps its address and warns again, and a good one fills out" {
   tab = open_tab("/?game=13_20_ours")
   wait(2s)
@@ -174,6 +174,14 @@ test "a link with a bad game keeps its address and warns again, and a good one f
   expect tab.count(css(".toast")) == 0
   expect tab.address()
     == "/?game=2_4_theirs_full_0_0&numbers=50_33_76_28_14_10_4_50_33_76_28_14_10_4_5_2_1_24_50_14"
+}
+
+test "entering a number lets a damaged link's address catch up" {
+  tab = open_tab(link_with("74.45"))
+  tab.type("Their free throws", "74.4")
+  wait(250ms)
+  expect tab.address() == link_with("74.4")
+  expect tab.texts(css(".verdict li.choice-foul b")) == ["54.9%"]
 }
 
 test "a damaged address waits for the game's warning, if the one about the rates goes first" {

@@ -40,9 +40,8 @@ test "the reset is tried six seconds either way" {
   expect pair?.lower?.value == 15 and pair?.higher?.value == 27
 }
 
-test "the trials of the shot clock's length have the owner's figures" {
-  // The ticket has 9.902 for the last. It's 9.90147 in the plain model too, so that was rounded
-  // twice.
+test "the shot clock's length is tried with the scoreboard's reading, or with a full one" {
+  // The chances are in thousandths of a percent, with a shot clock of 18 s and then of 30 s.
   (shot_clock, lower, higher) = each((some(20), 11_041, 9_926), (none, 11_041, 9_901))
   situation = Situation { margin: -2, seconds: 29, turn: :theirs, shot_clock }
   usual = advise(solve(Setup {}, situation.scope()), situation)
