@@ -1,6 +1,5 @@
 // The best choice at each margin and second, and where it changes.
 import ./advice { Advice, advise }
-import ./model { true_chance }
 import ./position { Choice }
 import ./scope { Scope }
 import ./situation { Lead, Situation, TimeLeft, Turn }
@@ -42,11 +41,7 @@ pub fn square(scope: Scope, margin: Lead, seconds: TimeLeft, turn: Turn) -> Situ
 pub fn row(solution: Solution, turn: Turn, margin: Lead, seconds: TimeLeft) -> List<Cell> {
   require seconds <= solution.scope.seconds
   claim result.size == seconds
-  claim every i, cell in result {
-    cell.situation == square(solution.scope, margin, i + 1, turn)
-      and cell.advice.best.chance
-        == true_chance(solution.setup, cell.situation.position(solution.setup.timing))
-  }
+  claim every i, cell in result { cell.situation == square(solution.scope, margin, i + 1, turn) }
 
   // A square has the very advice that picking it would give.
   claim every cell in result { cell.advice == advise(solution, cell.situation) }

@@ -108,7 +108,8 @@ pub fn Input.set_in(self, setup: Setup, value: Number) -> Setup? {
   }
 }
 
-// Undoes a reset. Every number gets its old value back, unless it has been given a new one since.
+// Undoes a reset. Every number that's at its starting value gets its old one back, even if it was
+// set to that value since. Any other number is kept.
 pub fn undo_reset(before: Setup, now: Setup) -> Setup {
   claim every input: Input {
     is_new = input.value_in(now) != input.value_in(Setup {})

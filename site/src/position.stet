@@ -77,7 +77,7 @@ pub fn Position.chooser(self) -> Side {
 }
 
 // Counts down as the game goes on, even while the clock stands still.
-pub fn Position.stage(self) -> Int { @seconds * 7 + Int(@phase) }
+pub fn Position.stage(self) -> Int { @seconds * Phase.all.size + Int(@phase) }
 
 // The team with the ball is ahead, and the shot clock won't make it shoot.
 pub fn Position.can_hold_ball(self) -> Bool {

@@ -78,7 +78,7 @@ view Field(input: Input) {
 
   // A browser also sends a blur on the way to another tab or window, but leaves the focus here.
   fn leave() {
-    if document.active_element?.get_attribute("aria-label") != input.label() { @draft = none }
+    if not has_focus(input) { @draft = none }
   }
 
   <div class="field">
@@ -105,6 +105,13 @@ view Field(input: Input) {
     <span>{input.unit()}</span>
     if @is_invalid { <small role="alert">{complaint(input)}</small> }
   </div>
+}
+
+// This goes by the field's label, which no other control has. Comparing the elements themselves
+// would work too, but the tests' simulated browser can't do that, so more of them would need
+// Chromium.
+fn has_focus(input: Input) -> Bool {
+  document.active_element?.get_attribute("aria-label") == input.label()
 }
 
 fn complaint(input: Input) -> Text {
