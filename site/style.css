@@ -11,6 +11,10 @@
   --three: light-dark(#cc8400, #ffc247);
   --make: light-dark(#3d9435, #7bd66f);
   --miss: light-dark(#d13d8c, #ff86c3);
+
+  /* The scoreboard's lights, and whatever is picked or pointed at. */
+  --amber: #ffb52e;
+
   --twig: light-dark(#c9bfae, #5b554a);
   --page-margin: max(1rem, (100% - 82rem) / 2, 2.5%);
 }
@@ -39,7 +43,7 @@
 .masthead { grid-column: 1 / -1; display: flex; gap: 1rem; align-items: center; justify-content: space-between; }
 .masthead hgroup { display: flex; flex-wrap: wrap; gap: 0 1rem; align-items: baseline; }
 .masthead h1 { margin: 0; font-size: 1.6rem; font-weight: 800; letter-spacing: -0.02em; }
-.masthead em { color: #ffb52e; font-weight: 500; }
+.masthead em { color: var(--amber); font-weight: 500; }
 .masthead p { margin: 0; color: #aab2c3; }
 
 .workbench {

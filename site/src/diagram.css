@@ -12,7 +12,7 @@ nav button:disabled { color: var(--foreground); opacity: 1; }
   padding: 0.55rem 0.9rem;
   border-radius: 0.6rem;
   background: #0b0e15;
-  color: #ffb52e;
+  color: var(--amber);
   font-weight: 600;
 }
 
@@ -53,7 +53,7 @@ li::after { top: 1.7rem; width: var(--reach); height: calc(1.5px + 5px * var(--w
   white-space: normal;
 }
 
-.node:hover { box-shadow: 0 0 0 3px #ffb52e; }
+.node:hover { box-shadow: 0 0 0 3px var(--amber); }
 .node.luck { --choice: #8c8475; border-style: dashed; }
 .node.best { border-color: var(--choice); background: color-mix(in oklab, var(--choice) 16%, var(--card)); }
 .title { font-weight: 500; }

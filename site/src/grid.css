@@ -38,7 +38,7 @@ hgroup p.common { color: var(--foreground); font-weight: 600; }
   z-index: 3;
   border-radius: 0.25rem;
   outline: 2px solid var(--foreground);
-  box-shadow: 0 0 0 5px #ffb52e;
+  box-shadow: 0 0 0 5px var(--amber);
   font-weight: 700;
 }
 
@@ -88,7 +88,7 @@ section:has(.zoom-wide) .numbers { display: none; }
   .choice-miss_on_purpose { --letter: "M"; }
 
   /* The chosen square's ring mustn't hide a line or a letter, or pass for a line. */
-  .square[aria-selected="true"] { border-radius: 0; outline-style: dotted; outline-offset: -1px; box-shadow: 0 0 0 1px #ffb52e, inset 0 0 0 1px #ffb52e; }
+  .square[aria-selected="true"] { border-radius: 0; outline-style: dotted; outline-offset: -1px; box-shadow: 0 0 0 1px var(--amber), inset 0 0 0 1px var(--amber); }
   .square::after { z-index: 4; }
 }
 

@@ -24,7 +24,7 @@
 .name { color: #9aa3b5; font-size: 0.72rem; font-weight: 600; letter-spacing: 0.18em; }
 
 .reading, .minor-reading {
-  color: #ffb52e;
+  color: var(--amber);
   font: 700 clamp(1.6rem, 4vw, 3.1rem) / 1.35 ui-monospace, "SF Mono", Menlo, Consolas, monospace;
   letter-spacing: -0.03em;
   word-spacing: -0.3em;
@@ -40,11 +40,11 @@
 .counts span { color: #9aa3b5; font-size: 0.8rem; }
 .counts button { min-width: 0; padding-inline: 0; border-color: #2b3140; background: #07090d; }
 
-.slider { width: 100%; min-width: 0; accent-color: #ffb52e; }
+.slider { width: 100%; min-width: 0; accent-color: var(--amber); }
 
 .turns { grid-column: 1 / -1; display: flex; gap: 0.5rem; }
 .turns button { flex: 1 1 auto; padding-inline: 0.5rem; border-color: #2b3140; background: #10131a; }
-button[aria-pressed="true"] { border-color: #ffb52e; background: #ffb52e; color: #1a1200; }
+button[aria-pressed="true"] { border-color: var(--amber); background: var(--amber); color: #1a1200; }
 
 @media (max-width: 30rem) {
   .scoreboard, .dial { padding: 0.5rem; }

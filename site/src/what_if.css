@@ -21,7 +21,7 @@
 
 .result .muted { grid-column: 1 / -1; font-size: 0.75rem; }
 .result b { font-weight: 400; }
-.result:hover { box-shadow: 0 0 0 2px #ffb52e; }
+.result:hover { box-shadow: 0 0 0 2px var(--amber); }
 .marked { background: color-mix(in oklab, var(--choice) 24%, var(--card)); }
 .fouled { --choice: var(--foul); }
 .lost { --choice: var(--muted-foreground); }
