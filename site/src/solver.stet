@@ -191,6 +191,7 @@ fn weigh(setup: Setup, scope: Scope, later: Rows, position: Position, choice: Ch
   // millionths and the rest of them are weighed apart.
   var coarse: Weighted = 0, fine: Weighted = 0
   for done, branch in branches {
+    // Each branch adds less than a millionth of odds to `fine`, so that stays within its type.
     invariant fine <= done * millionth * certain
     invariant coarse * millionth + fine == weighted_sum(setup, position, branches[..done])
     invariant coarse * millionth + fine <= branches[..done].sum(it => it.odds) * certain
