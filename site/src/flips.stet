@@ -41,7 +41,9 @@ pub fn square(scope: Scope, margin: Lead, seconds: TimeLeft, turn: Turn) -> Situ
 pub fn row(solution: Solution, turn: Turn, margin: Lead, seconds: TimeLeft) -> List<Cell> {
   require seconds <= solution.scope.seconds
   claim result.size == seconds
-  claim every i, cell in result { cell.situation == square(solution.scope, margin, i + 1, turn) }
+  claim every i, cell in result {
+    cell.situation == square(solution.scope, margin, i + 1, turn)
+  }
 
   // A square has the very advice that picking it would give.
   claim every cell in result { cell.advice == advise(solution, cell.situation) }
